@@ -1,0 +1,13 @@
+# Notes
+
+## Open questions about the spec
+- **What is a doubled-symbol error?** It's taken to be the classic twin error, in which a doubled symbol is typed as another one, as in 33 for 44. Typing a symbol twice changes a code's length, so the length alone always catches it. Doubling the wrong symbol, as in 122 for 112, is counted as a substitution.
+- **How wide is a gap?** One symbol, as in 321 for 123, unless the caller asks for wider gaps too. Each width is reported separately.
+- **What is one "missed error"?** A kind of mistake, a position and the two symbols, such as "09 swapped at position 3". It may be missed in billions of codes, so it comes with their count and with one pair of them.
+
+## Rules that must always hold
+1. When my scheme is a state machine, each count is what I'd get by trying every mistake on every valid code, however many codes there are.
+2. A figure that came from a sample is always labeled as an estimate.
+3. Swapping two equal symbols never counts as a mistake, either caught or missed.
+4. Each missed error comes with two different codes, both valid, and exactly that error turns one into the other.
+5. I'm never shown 100% for mistakes of which one was missed.
