@@ -11,3 +11,7 @@
 3. Swapping two equal symbols never counts as a mistake, either caught or missed.
 4. Each missed error comes with two different codes, both valid, and exactly that error turns one into the other.
 5. I'm never shown 100% for mistakes of which one was missed.
+
+## Other rules
+- A symbol is one Unicode code point, so a letter with a combining accent is two symbols.
+- Look-alike groups don't chain: "17" and "1I" don't make 7 look like I. A pair that's in two groups counts once.

@@ -1,0 +1,100 @@
+// What a code looks like before any check is made: its symbols, its length, and the characters that
+// people confuse.
+
+pub type Length = Size where it >= 1
+
+pub type FormatError =
+  | no_symbols
+  | repeated_symbol(Char)
+  | unknown_symbol(Char)
+  | bad_length(Int)
+  | bad_positions(Int, Int)
+
+pub FormatError is Shown {
+  fn text(self) -> Text {
+    match self {
+      :no_symbols => "a position needs at least one symbol"
+      :repeated_symbol(symbol) => "the symbol {symbol} is listed twice"
+      :unknown_symbol(symbol) => "the symbol {symbol} isn't in the alphabet"
+      :bad_length(length) => "a code can't have {length} symbols"
+      :bad_positions(first, last) => "a code has no positions from {first} to {last}"
+    }
+  }
+}
+
+pub type Format {
+  // A symbol's value is its index here.
+  pub readonly alphabet: List<Char>,
+  // The symbols that each position allows.
+  allowed: List<List<Char>>,
+  look_alikes: List<List<Char>>,
+}
+
+// Describes codes of `length` symbols, each of which is a character of `alphabet`. Each text in
+// `look_alikes` is a group of characters that can be mistaken for one another, such as "1Il". They
+// needn't be in the alphabet.
+pub fn Format.new(alphabet: Str, length: Int, look_alikes: [Text] = []) -> Format
+    fails FormatError {
+  symbols = distinct_symbols(alphabet)
+  positions = Length.of(length) else fail FormatError.bad_length(length)
+  Format {
+    alphabet: symbols,
+    allowed: List.filled(positions, symbols),
+    look_alikes: look_alikes.map(group => group.char_list()),
+  }
+}
+
+// Returns this format with just `symbols` allowed at the positions from `first` to `last`, both
+// included. Positions count from 0, and symbols keep their values.
+pub fn Format.allowing(take self, symbols: Str, first: Int, last: Int) -> Format fails FormatError {
+  if not (0 <= first <= last < @length()) { fail FormatError.bad_positions(first, last) }
+  allowed = distinct_symbols(symbols)
+  if allowed.first_where(symbol => not @alphabet.has(symbol)) is some(unknown) {
+    fail FormatError.unknown_symbol(unknown)
+  }
+
+  for position in first..=last { @allowed[position] = allowed }
+  self
+}
+
+pub fn Format.length(self) -> Size { @allowed.size }
+
+pub fn Format.symbols_at(self, position: Int) -> [Char] {
+  require 0 <= position < @length()
+
+  @allowed[position]
+}
+
+// Whether a code has the right length, and an allowed symbol at each position.
+pub fn Format.fits(self, code: [Char]) -> Bool {
+  if code.size != @length() { return false }
+  for position, symbol in code {
+    if not @allowed[position].has(symbol) { return false }
+  }
+
+  true
+}
+
+// Returns the other characters that share a group with this one, each of them once.
+pub fn Format.look_alikes_of(self, symbol: Char) -> List<Char> {
+  var others = List<Char>()
+  for group in @look_alikes {
+    if not group.has(symbol) { continue }
+    for other in group {
+      if other != symbol { others.push_unique(other) }
+    }
+  }
+
+  others
+}
+
+fn distinct_symbols(text: Str) -> List<Char> fails FormatError {
+  if text.is_empty() { fail :no_symbols }
+  var seen = Set<Char>()
+  for symbol in text.chars {
+    if seen.has(symbol) { fail :repeated_symbol(symbol) }
+    seen.add(symbol)
+  }
+
+  seen.keys()
+}
