@@ -3,6 +3,11 @@
 pub module
 
 import ./format as formats
+import ./mistakes
 
 pub type Format = formats.Format
 pub type FormatError = formats.FormatError
+
+pub type Kind = mistakes.Kind
+pub type Gap = mistakes.Gap
+pub type Mistake = mistakes.Mistake

@@ -1,0 +1,145 @@
+// The typing mistakes that are examined, and what each does to a code.
+import ./format { Format }
+
+// How many symbols lie between two that are swapped.
+pub type Gap = Size where it >= 1
+
+pub type Kind =
+  | substitution   // 1 is typed as 2.
+  | look_alike     // 0 is typed as O.
+  | neighbor_swap  // 12 is typed as 21.
+  | gap_swap(Gap)  // With a gap of one, 132 is typed as 231.
+  | doubled        // 11 is typed as 22.
+
+pub Kind is Shown {
+  fn text(self) -> Text {
+    match self {
+      :substitution => "substitution"
+      :look_alike => "look-alike"
+      :neighbor_swap => "neighbor swap"
+      :gap_swap(gap) => "swap across {gap}"
+      :doubled => "doubled symbol"
+    }
+  }
+}
+
+// The distance from the first position that a mistake changes to the last.
+pub fn Kind.span(self) -> Int {
+  match self {
+    :substitution | :look_alike => 0
+    :neighbor_swap | :doubled => 1
+    :gap_swap(gap) => gap + 1
+  }
+}
+
+// One symbol that was typed in place of another.
+internal data Change { position: Size, intended: Char, typed: Char }
+
+// A mistake is named by the first change that it makes, and its kind says what else changes. Its
+// two symbols differ, so a swap of equal symbols can't even be written down.
+pub data Mistake { kind: Kind, position: Size, intended: Char, typed: Char } where intended != typed
+
+pub Mistake is Shown {
+  fn text(self) -> Text {
+    a = @intended
+    b = @typed
+    change = match @kind {
+      :substitution | :look_alike => "{a} as {b}"
+      :neighbor_swap => "{a}{b} as {b}{a}"
+      :gap_swap(gap) => "{a}{"_".repeat(gap)}{b} as {b}{"_".repeat(gap)}{a}"
+      :doubled => "{a}{a} as {b}{b}"
+    }
+
+    "{change} at position {@position}"
+  }
+}
+
+internal fn Mistake.first_change(self) -> Change {
+  Change { position: @position, intended: @intended, typed: @typed }
+}
+
+// This is the same as the first change, if the mistake changes just one symbol.
+internal fn Mistake.last_change(self) -> Change {
+  position = @position + @kind.span()
+  match @kind {
+    :substitution | :look_alike | :doubled => Change { ..@first_change(), position }
+    :neighbor_swap | :gap_swap(_) => Change { position, intended: @typed, typed: @intended }
+  }
+}
+
+// Returns what's typed when this mistake is made in a code, or none if the code doesn't have the
+// symbols that it changes.
+pub fn Mistake.made_in(self, code: [Char]) -> List<Char>? {
+  claim (result is not none) == @can_be_made_in(code)
+  claim if result is some(typed) { @turns(code, typed) and typed != code }
+
+  first = @first_change()
+  last = @last_change()
+  if code.get(first.position) != first.intended or code.get(last.position) != last.intended {
+    return none
+  }
+
+  var typed = copy code
+  typed[first.position] = first.typed
+  typed[last.position] = last.typed
+  typed
+}
+
+// Returns the kinds that are examined. Gaps that don't fit in a code are left out.
+internal fn kinds(format: Format, widest_gap: Size) -> List<Kind> {
+  var all: List<Kind> = [:substitution, :look_alike, :neighbor_swap]
+  for gap in 1..=min(widest_gap, format.length() - 2) { all.push(:gap_swap(gap)) }
+  all.push(:doubled)
+  all
+}
+
+// Returns each mistake of this kind that starts at this position. Those with the same intended
+// symbol are next to each other.
+internal fn starting_at(format: Format, kind: Kind, position: Size) -> List<Mistake> {
+  require position + kind.span() < format.length()
+
+  here = format.symbols_at(position)
+  there = format.symbols_at(position + kind.span())
+  candidates = if kind is :doubled { here.filter(symbol => there.has(symbol)) } else { copy here }
+
+  var found = List<Mistake>()
+  for intended in candidates {
+    replacements = match kind {
+      :substitution | :doubled => copy candidates
+      :look_alike => format.look_alikes_of(intended)
+      :neighbor_swap | :gap_swap(_) => copy there
+    }
+
+    for typed in replacements {
+      if typed != intended { found.push(Mistake { kind, position, intended, typed }) }
+    }
+  }
+
+  found
+}
+
+// The claims are written in terms of these definitions, which share nothing with the code.
+
+pub spec fn Mistake.can_be_made_in(self, code: [Char]) -> Bool {
+  at = @position
+  match @kind {
+    :substitution | :look_alike => at < code.size and code[at] == @intended
+    :neighbor_swap => at + 1 < code.size and code[at] == @intended and code[at + 1] == @typed
+    :gap_swap(gap) =>
+      at + gap + 1 < code.size and code[at] == @intended and code[at + gap + 1] == @typed
+    :doubled => at + 1 < code.size and code[at] == @intended and code[at + 1] == @intended
+  }
+}
+
+// Whether exactly this mistake, and nothing else, turns `code` into `typed`.
+pub spec fn Mistake.turns(self, code: [Char], typed: [Char]) -> Bool {
+  at = @position
+  @can_be_made_in(code)
+    and typed == match @kind {
+      :substitution | :look_alike => code.with_item_at(at, @typed)
+      :neighbor_swap => code.with_item_at(at, code[at + 1]).with_item_at(at + 1, code[at])
+      :gap_swap(gap) =>
+        code.with_item_at(at, code[at + gap + 1]).with_item_at(at + gap + 1, code[at])
+      :doubled => code.with_item_at(at, @typed).with_item_at(at + 1, @typed)
+    }
+}
