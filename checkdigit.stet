@@ -3,10 +3,12 @@
 pub module
 
 import ./format as formats
+import ./machine
 import ./mistakes
 
 pub type Format = formats.Format
 pub type FormatError = formats.FormatError
+pub type Machine = machine.Machine
 
 pub type Kind = mistakes.Kind
 pub type Gap = mistakes.Gap
