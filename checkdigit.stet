@@ -2,6 +2,7 @@
 
 pub module
 
+import ./figures
 import ./format as formats
 import ./machine
 import ./mistakes
@@ -13,3 +14,6 @@ pub type Machine = machine.Machine
 pub type Kind = mistakes.Kind
 pub type Gap = mistakes.Gap
 pub type Mistake = mistakes.Mistake
+
+pub type Figure = figures.Figure
+pub type Tally = figures.Tally

@@ -1,0 +1,50 @@
+// Counts of caught and missed mistakes, and the label that says whether they're exact.
+import big { Nat }
+
+// Each mistake counts once for each valid code that it can be made in.
+pub data Tally { caught: Nat = Nat.zero(), missed: Nat = Nat.zero() }
+
+pub fn Tally.total(self) -> Nat { @caught.add(@missed) }
+
+// Returns the share of mistakes that are caught, or none if no mistake can be made. It's 1 only if
+// none is missed.
+pub fn Tally.detection_rate(self) -> F64? {
+  rate = try @caught.to_integer().divide_to_float(@total().to_integer())
+
+  // A few misses among more than 2^53 mistakes would otherwise be rounded away.
+  if rate == 1.0 and not @missed.is_zero() { 1.0 - F64.epsilon() / 2.0 } else { rate }
+}
+
+internal fn Tally.plus(self, other: Tally) -> Tally {
+  Tally { caught: @caught.add(other.caught), missed: @missed.add(other.missed) }
+}
+
+// Returns the detection rate in hundredths of a percent, rounded down.
+fn Tally.basis_points(self) -> u64? {
+  claim (result is none) == (@caught.is_zero() and @missed.is_zero())
+  claim if result is some(points) { points <= 10_000 and (points == 10_000) == @missed.is_zero() }
+
+  division = try @caught.mul(Nat.from_u64(10_000)).div_rem(@total())
+  division.quotient.to_u64() else panic("no more mistakes are caught than are made")
+}
+
+fn Tally.percentage(self) -> Text {
+  points = @basis_points() else return "n/a"
+  "{points / 100}.{(points % 100).zero_pad(2)}%"
+}
+
+// A tally can only be reached by matching on its label, so an estimate can't pass for a count. An
+// estimate's tally covers just the codes that were sampled.
+pub type Figure = exact(Tally) | estimate(Tally)
+
+// Shows the detection rate, as in "97.77%" or "est. 97.77%".
+pub Figure is Shown {
+  fn text(self) -> Text {
+    claim if self is :estimate(_) { result.starts_with("est. ") }
+
+    match self {
+      :exact(tally) => tally.percentage()
+      :estimate(tally) => "est. {tally.percentage()}"
+    }
+  }
+}

@@ -1,0 +1,30 @@
+fn tally(caught: u64, missed: u64) -> Tally {
+  Tally { caught: Nat.from_u64(caught), missed: Nat.from_u64(missed) }
+}
+
+fn shown(caught: u64, missed: u64) -> Text { "{Figure.exact(tally(caught, missed))}" }
+
+test shown {
+  5, 0      => "100.00%"
+  88, 2     => "97.77%"
+  101, 9899 => "1.01%"
+  0, 5      => "0.00%"
+  0, 0      => "n/a"
+}
+
+test "an estimate says so" {
+  expect "{Figure.estimate(tally(1, 1))}" == "est. 50.00%"
+  expect "{Figure.estimate(tally(0, 0))}" == "est. n/a"
+}
+
+test "the detection rate is the share that's caught" {
+  expect tally(3, 1).detection_rate() == 0.75
+  expect tally(3, 0).detection_rate() == 1.0
+  expect tally(0, 0).detection_rate() is none
+}
+
+test "one miss among a huge number isn't rounded away" {
+  nearly_all = Tally { caught: Nat.from_u64(10).pow(400), missed: Nat.from_u64(1) }
+  expect "{Figure.exact(nearly_all)}" == "99.99%"
+  expect nearly_all.detection_rate() is some(rate) and 0.999999 < rate < 1.0
+}
