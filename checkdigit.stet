@@ -6,6 +6,7 @@ import ./figures
 import ./format as formats
 import ./machine
 import ./mistakes
+import ./report
 
 pub type Format = formats.Format
 pub type FormatError = formats.FormatError
@@ -17,3 +18,7 @@ pub type Mistake = mistakes.Mistake
 
 pub type Figure = figures.Figure
 pub type Tally = figures.Tally
+pub type Report = report.Report
+pub type Basis = report.Basis
+pub type Rates = report.Rates
+pub type Miss = report.Miss

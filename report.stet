@@ -1,0 +1,97 @@
+// What an examination found: detection rates by position, and an example of each missed mistake.
+import big { Nat }
+import ./figures { Figure, Tally }
+import ./format { Format }
+import ./mistakes { Kind, Mistake }
+
+// How many valid codes the figures cover: either all that there are, or a sample.
+pub type Basis = all_codes(Nat) | sample(Size)
+
+fn Basis.label(self, take tally: Tally) -> Figure {
+  match self {
+    :all_codes(_) => :exact(tally)
+    :sample(_) => :estimate(tally)
+  }
+}
+
+// A mistake that the scheme misses in at least one code. `figure` covers all the codes that it can
+// be made in, and `intended` is one where it's missed: making it there gives `typed`.
+pub type Miss {
+  pub readonly mistake: Mistake,
+  pub readonly figure: Figure,
+  pub readonly intended: Text,
+  pub readonly typed: Text,
+}
+  claim @mistake.turns(@intended.char_list(), @typed.char_list())
+  claim @intended != @typed
+
+// A mistake that changes two symbols is counted at the position of the first.
+pub data Rates { kind: Kind, overall: Figure, by_position: List<Figure> }
+
+pub type Report {
+  pub readonly basis: Basis,
+  // For each kind, a tally at each position where it can start.
+  tallies: Map<Kind, List<Tally>>,
+  // These are in order of kind, and then of position.
+  pub readonly misses: List<Miss>,
+}
+  claim every miss in @misses { (miss.figure is :estimate(_)) == (@basis is :sample(_)) }
+
+// Some codes, or parts of codes: how many there are, and one of them.
+internal data Codes { count: Nat, example: List<Char> }
+
+// Starts a report in which no mistakes have been made.
+internal fn Report.new(take basis: Basis, format: Format, widest_gap: Size) -> Report {
+  tallies = Map.of(mistakes.kinds(format, widest_gap), kind => {
+    (kind, List.filled(format.length() - kind.span(), Tally {}))
+  })
+
+  Report { basis, tallies, misses: [] }
+}
+
+// Records what became of one mistake. It can't be recorded as missed without an example.
+internal fn Report.record(edit self, mistake: Mistake, take caught: Nat, missed: Codes?) {
+  tally = Tally { caught, missed: missed?.count else Nat.zero() }
+  edit by_position = @tallies.get(mistake.kind) else panic("the report has each kind that's tried")
+  by_position[mistake.position] = by_position[mistake.position].plus(tally)
+
+  if missed is some(codes) {
+    typed = mistake.made_in(codes.example) else panic("a mistake can be made in its example")
+    @misses.push(Miss {
+      mistake,
+      figure: @basis.label(tally),
+      intended: Text.from_chars(codes.example),
+      typed: Text.from_chars(typed),
+    })
+  }
+}
+
+// Returns the rates of each kind of mistake that was examined.
+pub fn Report.rates(self) -> List<Rates> {
+  claim every rates in result { rates.has_labels_of(@basis) }
+
+  @tallies.map((kind, tallies) => labeled_rates(@basis, kind, tallies))
+}
+
+// Returns none for a swap across a gap that's wider than any that was examined.
+pub fn Report.rates_of(self, kind: Kind) -> Rates? {
+  claim if result is some(rates) { rates.has_labels_of(@basis) }
+
+  labeled_rates(@basis, kind, try @tallies.get(kind))
+}
+
+fn labeled_rates(basis: Basis, kind: Kind, tallies: [Tally]) -> Rates {
+  var overall = Tally {}
+  for tally in tallies { overall = overall.plus(tally) }
+  Rates {
+    kind,
+    overall: basis.label(overall),
+    by_position: tallies.map(tally => basis.label(tally)),
+  }
+}
+
+// Whether all the figures are estimates if they came from a sample, and exact if they didn't.
+pub spec fn Rates.has_labels_of(self, basis: Basis) -> Bool {
+  (@overall is :estimate(_)) == (basis is :sample(_))
+    and every figure in @by_position { (figure is :estimate(_)) == (basis is :sample(_)) }
+}

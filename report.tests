@@ -1,0 +1,35 @@
+fn tally(caught: u64, missed: u64) -> Tally {
+  Tally { caught: Nat.from_u64(caught), missed: Nat.from_u64(missed) }
+}
+
+fn swap_at(position: Size) -> Mistake {
+  Mistake { kind: :neighbor_swap, position, intended: '0', typed: '9' }
+}
+
+fn report_of_swaps(basis: Basis) -> Report {
+  var report = Report.new(basis, Format.new("09", 3), widest_gap: 1)
+  report.record(swap_at(0), caught: Nat.from_u64(4), missed: none)
+  report.record(swap_at(1), caught: Nat.from_u64(1), missed: Codes {
+    count: Nat.from_u64(2),
+    example: "909".char_list(),
+  })
+
+  report
+}
+
+test "rates are given by position and overall" {
+  report = report_of_swaps(:all_codes(Nat.from_u64(8)))
+  expect report.rates_of(:neighbor_swap) == Rates {
+    kind: :neighbor_swap,
+    overall: :exact(tally(5, 2)),
+    by_position: [:exact(tally(4, 0)), :exact(tally(1, 2))],
+  }
+
+  expect report.rates().map(rates => rates.by_position.size) == [3, 3, 2, 1, 2]
+  expect report.rates_of(:gap_swap(2)) is none
+}
+
+test "a missed mistake comes with the code that was meant and the one that was typed" {
+  expect report_of_swaps(:sample(8)).misses
+    == [Miss { mistake: swap_at(1), figure: :estimate(tally(1, 2)), intended: "909", typed: "990" }]
+}
