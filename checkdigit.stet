@@ -6,6 +6,7 @@ import ./figures
 import ./format as formats
 import ./machine
 import ./mistakes
+import ./paired_states
 import ./report
 
 pub type Format = formats.Format
@@ -22,3 +23,11 @@ pub type Report = report.Report
 pub type Basis = report.Basis
 pub type Rates = report.Rates
 pub type Miss = report.Miss
+
+pub type NoValidCodes = paired_states.NoValidCodes
+
+// Counts every mistake in every valid code, exactly. Swaps are examined across each gap of up to
+// `widest_gap` symbols.
+pub fn count(scheme: Machine, widest_gap: Size = 1) -> Report fails NoValidCodes {
+  paired_states.count(scheme, widest_gap)
+}

@@ -7,9 +7,9 @@ internal type State = Size
 internal const start_state: State = 0
 
 // For each symbol that a position allows, the state that it leads to from each state.
-internal type Moves = Map<Char, List<State>>
+type Moves = Map<Char, List<State>>
 
-pub type Machine { pub readonly format: Format, moves: List<Moves>, accepting: Set<State> }
+pub type Machine { pub readonly format: Format, moves: List<Moves>, internal accepting: Set<State> }
   where moves.size == format.length()
 
 // Builds a machine by following `step` from `start` to each state that a code can reach. `step` is
@@ -52,9 +52,14 @@ internal fn Machine.accepts(self, code: [Char]) -> Bool {
   if code.size != @moves.size { return false }
   var state = start_state
   for position, symbol in code {
-    next = @moves[position].get(symbol) else return false
+    next = @moves_on(position, symbol) else return false
     state = next[state]
   }
 
   @accepting.has(state)
+}
+
+// Returns the state that a symbol leads to from each state, or none if it isn't allowed there.
+internal fn Machine.moves_on(self, position: Size, symbol: Char) -> [State]? {
+  try @moves[position].get(symbol)
 }

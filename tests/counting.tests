@@ -1,0 +1,56 @@
+import big { Nat }
+import checkdigit { Format, Kind, Machine, NoValidCodes, Report }
+import ./schemes
+
+fn overall(report: Report, kind: Kind) -> Text {
+  "{report.rates_of(kind)?.overall else panic("none")}"
+}
+
+fn all_overall(machine: Machine) -> List<Text> {
+  report = checkdigit.count(machine)
+  [Kind.substitution, :neighbor_swap, :gap_swap(1), :doubled].map(kind => overall(report, kind))
+}
+
+test "well-known schemes have their published rates" {
+  expect all_overall(schemes.luhn(16)) == ["100.00%", "97.77%", "0.00%", "93.33%"]
+  expect all_overall(schemes.ean_13()) == ["100.00%", "88.88%", "0.00%", "88.88%"]
+  expect all_overall(schemes.verhoeff(10)) == ["100.00%", "100.00%", "94.22%", "95.55%"]
+}
+
+test "ISBN-10 misses only a doubled digit in the middle, where the weights add up to 11" {
+  report = checkdigit.count(schemes.isbn_10())
+  expect report.basis == :all_codes(Nat.from_u64(1_000_000_000))
+  expect report.misses.size == 90
+  expect report.misses.all(miss => miss.mistake.kind == :doubled and miss.mistake.position == 4)
+}
+
+test "of all neighbor swaps, Luhn misses just 09 and 90" {
+  swaps =
+    checkdigit.count(schemes.luhn(3)).misses.filter(miss => miss.mistake.kind == :neighbor_swap)
+  expect swaps.map(miss => "{miss.mistake}: {miss.intended} {miss.typed}") == [
+    "09 as 90 at position 0: 091 901",
+    "90 as 09 at position 0: 901 091",
+    "09 as 90 at position 1: 109 190",
+    "90 as 09 at position 1: 190 109",
+  ]
+}
+
+test "counts stay exact far beyond 128 bits" {
+  report = checkdigit.count(schemes.luhn(60))
+  expect report.basis == :all_codes(Nat.from_u64(10).pow(59))
+
+  // Any two neighbors leave 10^57 ways to finish a valid code.
+  codes = Nat.from_u64(10).pow(57)
+  swaps = report.rates_of(:neighbor_swap) else panic("neighbor swaps are always examined")
+  expect swaps.by_position.size == 59
+  for figure in swaps.by_position {
+    :exact(tally) = figure else panic("a machine's figures are exact")
+    expect tally.missed == codes.mul(Nat.from_u64(2))
+    expect tally.caught == codes.mul(Nat.from_u64(88))
+  }
+}
+
+test "a scheme that accepts nothing is refused" {
+  nothing = Machine.new(Format.new("01", 3), start: 0, step: (_, _, _) => 0, accepts: _ => false)
+  expect checkdigit.count(nothing) fails NoValidCodes {}
+}
