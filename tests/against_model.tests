@@ -1,0 +1,90 @@
+import big { Nat }
+import checkdigit { Figure, Format, Kind, Machine, NoValidCodes, Report, Tally }
+import random
+import ./model { Scheme, Typo }
+
+test "a machine's report is what trying every mistake gives" (seed: u64) {
+  var rng = random.new(seed)
+  for _ in 0..10 {
+    scheme = model.random_scheme(edit rng)
+    widest_gap = Size(rng.below(5))
+    machine = Machine.new(
+      format_of(scheme),
+      start: 0,
+      step: (state, position, value) => scheme.next[position][state][value],
+      accepts: state => scheme.accepting[state],
+    )
+
+    codes = scheme.valid_codes()
+    if codes.is_empty() {
+      expect checkdigit.count(machine, widest_gap) fails NoValidCodes {}
+      continue
+    }
+
+    report = checkdigit.count(machine, widest_gap)
+    expect report.basis == :all_codes(Nat.from_u64(u64(codes.size)))
+    expect_to_cover(report, scheme, codes, widest_gap, label: tally => :exact(tally))
+  }
+}
+
+fn format_of(scheme: Scheme) -> Format {
+  var format = Format.new(model.alphabet, scheme.allowed.size, scheme.look_alikes)
+  for position, symbols in scheme.allowed {
+    format = format.allowing(Text.from_chars(symbols), position, position)
+  }
+
+  format
+}
+
+data Trial { code: List<Char>, typo: Typo, is_missed: Bool }
+
+// The kind, the position, and the symbols that were meant and typed there.
+fn Trial.mistake(self) -> (Kind, Int, Char, Char) {
+  (@typo.kind, @typo.position, @code[@typo.position], @typo.typed[@typo.position])
+}
+
+fn tally_of(trials: [Trial], is_included: fn(Trial) -> Bool) -> Tally {
+  Tally {
+    caught: Nat.from_u64(u64(trials.count(trial => is_included(trial) and not trial.is_missed))),
+    missed: Nat.from_u64(u64(trials.count(trial => is_included(trial) and trial.is_missed))),
+  }
+}
+
+// Expects a report to say just what happens when each mistake is made in each of these codes.
+fn expect_to_cover(
+  report: Report,
+  scheme: Scheme,
+  codes: [List<Char>],
+  widest_gap: Int,
+  label: fn(Tally) -> Figure,
+) {
+  trials = codes.flat_map(code => {
+    scheme.typos(code, widest_gap)
+      .map(typo => { Trial { code, typo, is_missed: scheme.is_valid(typo.typed) } })
+  })
+
+  expect trials.all(trial => report.rates_of(trial.typo.kind) is not none)
+  for rates in report.rates() {
+    of_kind = trials.filter(trial => trial.typo.kind == rates.kind)
+    expect rates.overall == label(tally_of(of_kind, _ => true))
+    for position, figure in rates.by_position {
+      expect figure == label(tally_of(of_kind, trial => trial.typo.position == position))
+    }
+  }
+
+  var unlisted = Map<(Kind, Int, Char, Char), List<Trial>>()
+  for trial in trials { unlisted.get_or_insert(trial.mistake(), []).push(trial) }
+  unlisted.retain((_, same) => same.any(trial => trial.is_missed))
+  for miss in report.misses {
+    key = (miss.mistake.kind, Int(miss.mistake.position), miss.mistake.intended, miss.mistake.typed)
+    same = unlisted.swap_remove(key) else panic("{miss.mistake} isn't missed, or is listed twice")
+    expect miss.figure == label(tally_of(same, _ => true))
+    expect same.any(trial => {
+      trial.is_missed
+        and trial.code == miss.intended.char_list()
+        and trial.typo.typed == miss.typed.char_list()
+    })
+  }
+
+  expect unlisted.is_empty()
+}
