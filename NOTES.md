@@ -17,3 +17,4 @@
 - Look-alike groups don't chain: "17" and "1I" don't make 7 look like I. A pair that's in two groups counts once.
 - A substitution or a doubled-symbol error only types symbols that its positions allow, so that a narrow position doesn't flatter the scheme. A swap or a look-alike may put a character where it isn't allowed, and that counts as caught.
 - Percentages are rounded down to two places. Where no mistake of a kind can be made, the rate is "n/a", and not 100%.
+- A scheme with no valid code is refused, and gets no report.

@@ -8,6 +8,7 @@ import ./machine
 import ./mistakes
 import ./paired_states
 import ./report
+import ./sampling as sampler
 
 pub type Format = formats.Format
 pub type FormatError = formats.FormatError
@@ -26,8 +27,24 @@ pub type Miss = report.Miss
 
 pub type NoValidCodes = paired_states.NoValidCodes
 
+pub type Sampling = sampler.Sampling
+pub type Count = sampler.Count
+pub type ValidCodesTooRare = sampler.ValidCodesTooRare
+
 // Counts every mistake in every valid code, exactly. Swaps are examined across each gap of up to
 // `widest_gap` symbols.
 pub fn count(scheme: Machine, widest_gap: Size = 1) -> Report fails NoValidCodes {
   paired_states.count(scheme, widest_gap)
+}
+
+// Makes every mistake in a random sample of valid codes. `is_valid` is only asked about codes that
+// fit the format, and has to give the same answer each time for the same code. If it fails, so does
+// this call.
+pub fn estimate<E>(
+  format: Format,
+  is_valid: fn(Str) -> Bool fails E,
+  widest_gap: Size = 1,
+  sampling: Sampling = Sampling {},
+) -> Report fails ValidCodesTooRare | E {
+  sampler.estimate(format, is_valid, widest_gap, sampling)
 }

@@ -93,9 +93,19 @@ internal fn kinds(format: Format, widest_gap: Size) -> List<Kind> {
   all
 }
 
+// Visits every mistake once, in groups that have the same kind, position and intended symbol.
+internal fn each_group<E>(format: Format, widest_gap: Size, visit: fn([Mistake]) fails E) fails E {
+  for kind in kinds(format, widest_gap) {
+    for position in 0..format.length() - kind.span() {
+      all = starting_at(format, kind, position)
+      for group in all.chunks_by(mistake => mistake.intended) { visit(group) }
+    }
+  }
+}
+
 // Returns each mistake of this kind that starts at this position. Those with the same intended
 // symbol are next to each other.
-internal fn starting_at(format: Format, kind: Kind, position: Size) -> List<Mistake> {
+fn starting_at(format: Format, kind: Kind, position: Size) -> List<Mistake> {
   require position + kind.span() < format.length()
 
   here = format.symbols_at(position)

@@ -34,15 +34,8 @@ internal fn count(machine: Machine, widest_gap: Size) -> Report fails NoValidCod
   counter = Counter { machine, beginnings: beginnings_of(machine), endings: endings_of(machine) }
   valid = counter.endings[0].get((start_state, start_state)) else fail NoValidCodes {}
 
-  format = machine.format
-  var report = Report.new(:all_codes(valid.count), format, widest_gap)
-  for kind in mistakes.kinds(format, widest_gap) {
-    for position in 0..format.length() - kind.span() {
-      all = mistakes.starting_at(format, kind, position)
-      for group in all.chunks_by(mistake => mistake.intended) { counter.record(group, edit report) }
-    }
-  }
-
+  var report = Report.new(:all_codes(valid.count), machine.format, widest_gap)
+  mistakes.each_group(machine.format, widest_gap, group => counter.record(group, edit report))
   report
 }
 

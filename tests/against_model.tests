@@ -1,5 +1,5 @@
 import big { Nat }
-import checkdigit { Figure, Format, Kind, Machine, NoValidCodes, Report, Tally }
+import checkdigit { Figure, Format, Kind, Machine, NoValidCodes, Report, Sampling, Tally }
 import random
 import ./model { Scheme, Typo }
 
@@ -24,6 +24,28 @@ test "a machine's report is what trying every mistake gives" (seed: u64) {
     report = checkdigit.count(machine, widest_gap)
     expect report.basis == :all_codes(Nat.from_u64(u64(codes.size)))
     expect_to_cover(report, scheme, codes, widest_gap, label: tally => :exact(tally))
+  }
+}
+
+test "a sample's report is what trying every mistake in its codes gives" (seed: u64) {
+  var rng = random.new(seed)
+  for _ in 0..10 {
+    scheme = model.random_scheme(edit rng)
+    if scheme.valid_codes().is_empty() { continue }
+    widest_gap = Size(rng.below(5))
+    sampling = Sampling { codes: rng.between(1, 20), seed: rng.below(1000) }
+
+    // The sample is drawn first, so it's the first codes that are accepted.
+    var accepted = List<List<Char>>()
+    report = checkdigit.estimate(format_of(scheme), code => {
+      is_valid = scheme.is_valid(code.char_list())
+      if is_valid { accepted.push(code.char_list()) }
+      is_valid
+    }, widest_gap, sampling)
+
+    expect report.basis == :sample(sampling.codes)
+    codes = accepted.first_items(sampling.codes)
+    expect_to_cover(report, scheme, codes, widest_gap, label: tally => :estimate(tally))
   }
 }
 

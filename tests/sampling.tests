@@ -1,0 +1,86 @@
+import checkdigit { Figure, Format, Machine, Report, Sampling, ValidCodesTooRare }
+import ./schemes
+
+fn rate(figure: Figure) -> F64? {
+  match figure {
+    :exact(tally) | :estimate(tally) => tally.detection_rate()
+  }
+}
+
+fn figures(report: Report) -> List<Figure> {
+  report.rates().flat_map(rates => [rates.overall] + rates.by_position)
+}
+
+fn expect_close_estimates(machine: Machine) {
+  exact = figures(checkdigit.count(machine))
+  sampling = Sampling { codes: 4000 }
+  sampled =
+    figures(checkdigit.estimate(machine.format, code => machine.is_valid(code), 1, sampling))
+  expect sampled.size == exact.size
+  for index, figure in sampled {
+    match (rate(figure), rate(exact[index])) {
+      (some(estimate), some(truth)) => expect (estimate - truth).abs() < 0.03
+      (estimate, truth) => expect estimate == truth
+    }
+  }
+}
+
+test "estimates are close to the exact rates" { expect_close_estimates(schemes.verhoeff(5)) }
+
+test "valid codes are equally likely, even if some beginnings have more endings than others" {
+  // A code is valid if it starts with 0, or ends with 0.
+  expect_close_estimates(
+    Machine.new(
+      Format.new(schemes.digits, 2),
+      start: false,
+      step: (has_zero, _, digit) => has_zero or digit == 0,
+      accepts: has_zero => has_zero,
+    )
+  )
+}
+
+test "a sample is an estimate even if it's sure to have every code" {
+  report = checkdigit.estimate(Format.new("01", 1), _ => true)
+  expect report.rates().all(rates => rates.overall is :estimate(_))
+}
+
+test "the seed decides the sample" {
+  luhn = schemes.luhn(6)
+  reports = [1, 1, 2].map(seed => {
+    checkdigit.estimate(luhn.format, code => luhn.is_valid(code), 1, Sampling { codes: 20, seed })
+  })
+
+  expect reports[0].rates() == reports[1].rates() and reports[0].rates() != reports[2].rates()
+}
+
+test "the function isn't asked about a code that doesn't fit the format" {
+  format = Format.new("01X", 3, look_alikes: ["0O", "1X"]).allowing("01", first: 0, last: 1)
+  report = checkdigit.estimate(format, code => {
+    expect format.fits(code.char_list())
+    true
+  })
+
+  expect not report.misses.any(miss => miss.typed.contains("O") or miss.typed.starts_with("X"))
+}
+
+test "it gives up on a function that accepts nothing" {
+  var calls = 0
+  sampling = Sampling { max_draws: 50 }
+  expect checkdigit.estimate(Format.new("01", 3), _ => {
+    calls += 1
+    false
+  }, 1, sampling) fails ValidCodesTooRare { max_draws: 50 }
+
+  expect calls == 50
+}
+
+data Offline {}
+
+fn ask_server(code: Str) -> Bool {
+  if code == "11" { fail Offline {} }
+  true
+}
+
+test "the function's own failure is passed on" {
+  expect checkdigit.estimate(Format.new("01", 2), ask_server) fails Offline {}
+}
