@@ -34,7 +34,19 @@ pub type ValidCodesTooRare = sampler.ValidCodesTooRare
 // Counts every mistake in every valid code, exactly. Swaps are examined across each gap of up to
 // `widest_gap` symbols.
 pub fn count(scheme: Machine, widest_gap: Size = 1) -> Report fails NoValidCodes {
-  paired_states.count(scheme, widest_gap)
+  claim if succeeds { result.basis is :all_codes(_) }
+  claim if succeeds {
+    every miss in result.misses {
+      scheme.is_valid(miss.intended) and scheme.is_valid(miss.typed)
+    }
+  }
+
+  found = paired_states.count(scheme, widest_gap)
+  if not found.misses.all(miss => scheme.is_valid(miss.intended) and scheme.is_valid(miss.typed)) {
+    panic("both codes of an example are valid")
+  }
+
+  found
 }
 
 // Makes every mistake in a random sample of valid codes. `is_valid` is only asked about codes that
@@ -46,5 +58,7 @@ pub fn estimate<E>(
   widest_gap: Size = 1,
   sampling: Sampling = Sampling {},
 ) -> Report fails ValidCodesTooRare | E {
+  claim if succeeds { result.basis is :sample(codes) and codes == sampling.codes }
+
   sampler.estimate(format, is_valid, widest_gap, sampling)
 }

@@ -9,6 +9,8 @@ pub fn Tally.total(self) -> Nat { @caught.add(@missed) }
 // Returns the share of mistakes that are caught, or none if no mistake can be made. It's 1 only if
 // none is missed.
 pub fn Tally.detection_rate(self) -> F64? {
+  claim if result == 1.0 { @missed.is_zero() }
+
   rate = try @caught.to_integer().divide_to_float(@total().to_integer())
 
   // A few misses among more than 2^53 mistakes would otherwise be rounded away.

@@ -51,6 +51,15 @@ internal fn Report.new(take basis: Basis, format: Format, widest_gap: Size) -> R
 
 // Records what became of one mistake. It can't be recorded as missed without an example.
 internal fn Report.record(edit self, mistake: Mistake, take caught: Nat, missed: Codes?) {
+  claim @basis == old @basis
+  claim @misses.size == old @misses.size + if missed is none { 0 } else { 1 }
+  claim (old @misses).is_prefix_of(@misses)
+  claim if missed is some(codes) {
+    @misses.last() is some(miss)
+      and miss.mistake == mistake
+      and miss.intended.char_list() == codes.example
+  }
+
   tally = Tally { caught, missed: missed?.count else Nat.zero() }
   edit by_position = @tallies.get(mistake.kind) else panic("the report has each kind that's tried")
   by_position[mistake.position] = by_position[mistake.position].plus(tally)
