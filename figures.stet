@@ -35,9 +35,15 @@ fn Tally.percentage(self) -> Text {
   "{points / 100}.{(points % 100).zero_pad(2)}%"
 }
 
-// A tally can only be reached by matching on its label, so an estimate can't pass for a count. An
-// estimate's tally covers just the codes that were sampled.
+// A caller can only reach a tally by matching on its label, so an estimate can't pass for a count.
+// An estimate's tally covers just the codes that were sampled.
 pub type Figure = exact(Tally) | estimate(Tally)
+
+internal fn Figure.tally(self) -> read Tally {
+  match self {
+    :exact(tally) | :estimate(tally) => tally
+  }
+}
 
 // Shows the detection rate, as in "97.77%" or "est. 97.77%".
 pub Figure is Shown {

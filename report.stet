@@ -25,6 +25,12 @@ pub type Miss {
   claim @mistake.turns(@intended.char_list(), @typed.char_list())
   claim @intended != @typed
 
+pub Miss is Shown {
+  fn text(self) -> Text {
+    "{@intended} typed as {@typed} ({@mistake.kind} at position {@mistake.position})"
+  }
+}
+
 // A mistake that changes two symbols is counted at the position of the first.
 pub data Rates { kind: Kind, overall: Figure, by_position: List<Figure> }
 
@@ -87,6 +93,34 @@ pub fn Report.rates_of(self, kind: Kind) -> Rates? {
   claim if result is some(rates) { rates.has_labels_of(@basis) }
 
   labeled_rates(@basis, kind, try @tallies.get(kind))
+}
+
+// Returns the pairs of valid codes that are easiest to confuse: look-alikes first, and then the
+// mistakes that are missed in the most codes. Unlike `misses`, this has just one pair for a mistake
+// and its reverse, and doesn't repeat a look-alike as a substitution.
+pub fn Report.confusable_pairs(self) -> List<Miss> {
+  claim every pair in result { @misses.has(pair) }
+
+  var ranked = copy @misses
+  ranked.sort_with(is_more_confusable)
+
+  var seen = Set<(Kind, Size, Char, Char)>(), pairs = List<Miss>()
+  for miss in take ranked {
+    Mistake { kind, position, intended, typed } = miss.mistake
+    general_kind: Kind = if kind is :look_alike { :substitution } else { kind }
+    if seen.has((general_kind, position, intended, typed)) { continue }
+    seen.add((general_kind, position, intended, typed))
+    seen.add((general_kind, position, typed, intended))
+    pairs.push(miss)
+  }
+
+  pairs
+}
+
+fn is_more_confusable(a: Miss, b: Miss) -> Bool {
+  is_look_alike = a.mistake.kind is :look_alike
+  if is_look_alike != (b.mistake.kind is :look_alike) { return is_look_alike }
+  a.figure.tally().missed.compare(b.figure.tally().missed) > 0
 }
 
 fn labeled_rates(basis: Basis, kind: Kind, tallies: [Tally]) -> Rates {
