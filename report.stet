@@ -1,11 +1,21 @@
 // What an examination found: detection rates by position, and an example of each missed mistake.
 import big { Nat }
+import unicode
 import ./figures { Figure, Tally }
 import ./format { Format }
 import ./mistakes { Kind, Mistake }
 
 // How many valid codes the figures cover: either all that there are, or a sample.
 pub type Basis = all_codes(Nat) | sample(Size)
+
+pub Basis is Shown {
+  fn text(self) -> Text {
+    match self {
+      :all_codes(count) => "counted exactly over all valid codes ({count})"
+      :sample(count) => "estimated from a sample of valid codes ({count})"
+    }
+  }
+}
 
 fn Basis.label(self, take tally: Tally) -> Figure {
   match self {
@@ -36,12 +46,29 @@ pub data Rates { kind: Kind, overall: Figure, by_position: List<Figure> }
 
 pub type Report {
   pub readonly basis: Basis,
+  length: Size,
   // For each kind, a tally at each position where it can start.
   tallies: Map<Kind, List<Tally>>,
   // These are in order of kind, and then of position.
   pub readonly misses: List<Miss>,
 }
   claim every miss in @misses { (miss.figure is :estimate(_)) == (@basis is :sample(_)) }
+
+// Shows a table of detection rates, with a column for each kind and a row for each position.
+pub Report is Shown {
+  fn text(self) -> Text {
+    columns = @rates()
+    var rows: List<List<Text>> = [["position"] + columns.map(rates => "{rates.kind}")]
+    for position in 0..@length {
+      cells = columns.map(rates => rates.by_position.get(position).map(rate => "{rate}") else "")
+      rows.push(["{position}"] + cells)
+    }
+
+    rows.push(["overall"] + columns.map(rates => "{rates.overall}"))
+    grid = unicode.format_table(rows, List.filled(columns.size + 1, unicode.Align.right))
+    "Mistakes caught, {@basis}\n{grid.trim_end()}"
+  }
+}
 
 // Some codes, or parts of codes: how many there are, and one of them.
 internal data Codes { count: Nat, example: List<Char> }
@@ -52,7 +79,7 @@ internal fn Report.new(take basis: Basis, format: Format, widest_gap: Size) -> R
     (kind, List.filled(format.length() - kind.span(), Tally {}))
   })
 
-  Report { basis, tallies, misses: [] }
+  Report { basis, length: format.length(), tallies, misses: [] }
 }
 
 // Records what became of one mistake. It can't be recorded as missed without an example.

@@ -33,3 +33,25 @@ test "a missed mistake comes with the code that was meant and the one that was t
   expect report_of_swaps(:sample(8)).misses
     == [Miss { mistake: swap_at(1), figure: :estimate(tally(1, 2)), intended: "909", typed: "990" }]
 }
+
+test "a report is shown as a table" {
+  expect "{report_of_swaps(:all_codes(Nat.from_u64(8)))}" == """
+    Mistakes caught, counted exactly over all valid codes (8)
+    position  substitution  look-alike  neighbor swap  swap across 1  doubled symbol
+           0           n/a         n/a        100.00%            n/a             n/a
+           1           n/a         n/a         33.33%                            n/a
+           2           n/a         n/a
+     overall           n/a         n/a         71.42%            n/a             n/a
+    """
+}
+
+test "each cell of a sample's table says that it's an estimate" {
+  expect "{report_of_swaps(:sample(8))}" == """
+    Mistakes caught, estimated from a sample of valid codes (8)
+    position  substitution  look-alike  neighbor swap  swap across 1  doubled symbol
+           0      est. n/a    est. n/a   est. 100.00%       est. n/a        est. n/a
+           1      est. n/a    est. n/a    est. 33.33%                       est. n/a
+           2      est. n/a    est. n/a
+     overall      est. n/a    est. n/a    est. 71.42%       est. n/a        est. n/a
+    """
+}
