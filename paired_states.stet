@@ -42,11 +42,10 @@ internal fn count(machine: Machine, widest_gap: Size) -> Report fails NoValidCod
 // Records some mistakes that have the same kind, position and intended symbol.
 fn Counter.record(self, group: [Mistake], edit report: Report) {
   // The codes that a mistake can be made in are those that are valid when it isn't made.
-  unharmed = @lead_up(without_slip(group[0].first_change()), group[0].last_change())
+  unharmed = @lead_up(without_slip(group[0].first_change()), group[0].last_change(), _ => true)
   for mistake in group {
-    last = mistake.last_change()
-    possible = @finish(unharmed, without_slip(last)) else continue
-    missed = @finish(@lead_up(mistake.first_change(), last), last)
+    possible = @finish(unharmed, without_slip(mistake.last_change())) else continue
+    missed = @missed(mistake)
     caught = possible.count.checked_sub(missed?.count else Nat.zero())
       else panic("a mistake is only missed where it can be made")
     report.record(mistake, caught, missed)
@@ -56,14 +55,33 @@ fn Counter.record(self, group: [Mistake], edit report: Report) {
 fn without_slip(change: Change) -> Change { Change { ..change, typed: change.intended } }
 
 // Follows every beginning through a mistake's first change and its gap, to just before its last.
-fn Counter.lead_up(self, first: Change, last: Change) -> Paths {
+// At the end of a gap, it keeps only the pairs that are wanted.
+fn Counter.lead_up(self, first: Change, last: Change, is_wanted: fn(Pair) -> Bool) -> Paths {
   if first.position == last.position { return @beginnings[first.position] }
-  var paths = advance(@machine, @beginnings[first.position], [first])
+  var paths = advance(@machine, @beginnings[first.position], [first], _ => true)
   for position in first.position + 1..last.position {
-    paths = advance(@machine, paths, typed_correctly(@machine, position))
+    is_inside = position + 1 < last.position
+    paths = advance(@machine, paths, typed_correctly(@machine, position), pair => {
+      is_inside or is_wanted(pair)
+    })
   }
 
   paths
+}
+
+// Returns the codes in which a mistake is missed.
+fn Counter.missed(self, mistake: Mistake) -> Codes? {
+  last = mistake.last_change()
+  intended_moves = try @machine.moves_on(last.position, last.intended)
+  typed_moves = try @machine.moves_on(last.position, last.typed)
+
+  // Most paths through a gap lead nowhere, and it's far cheaper to see that than to count them.
+  endings = @endings[last.position + 1]
+  paths = @lead_up(mistake.first_change(), last, ((intended, typed)) => {
+    endings.has((intended_moves[intended], typed_moves[typed]))
+  })
+
+  @finish(paths, last)
 }
 
 // Follows paths through a mistake's last change and on to the end. Returns the codes that both
@@ -86,7 +104,8 @@ fn Counter.finish(self, paths: Paths, last: Change) -> Codes? {
 fn beginnings_of(machine: Machine) -> List<Paths> {
   var beginnings: List<Paths> = [Map.of_pairs([((start_state, start_state), empty_path())])]
   for position in 0..machine.format.length() {
-    beginnings.push(advance(machine, beginnings[position], typed_correctly(machine, position)))
+    ways = typed_correctly(machine, position)
+    beginnings.push(advance(machine, beginnings[position], ways, _ => true))
   }
 
   beginnings
@@ -107,13 +126,14 @@ fn endings_of(machine: Machine) -> List<Paths> {
 }
 
 // Lengthens each path by one position, in each of the ways that are given.
-fn advance(machine: Machine, paths: Paths, ways: [Change]) -> Paths {
+fn advance(machine: Machine, paths: Paths, ways: [Change], is_wanted: fn(Pair) -> Bool) -> Paths {
   var longer = Paths()
   for way in ways {
     intended_moves = machine.moves_on(way.position, way.intended) else continue
     typed_moves = machine.moves_on(way.position, way.typed) else continue
     for (intended, typed), codes in paths {
       pair = (intended_moves[intended], typed_moves[typed])
+      if not is_wanted(pair) { continue }
       add_paths(edit longer, pair, codes.count, () => codes.example + [way.intended])
     }
   }
