@@ -73,11 +73,10 @@ pub fn Mistake.made_in(self, code: [Char]) -> List<Char>? {
   claim (result is not none) == @can_be_made_in(code)
   claim if result is some(typed) { @turns(code, typed) and typed != code }
 
+  if @position + @kind.span() >= code.size { return none }
   first = @first_change()
   last = @last_change()
-  if code.get(first.position) != first.intended or code.get(last.position) != last.intended {
-    return none
-  }
+  if code[first.position] != first.intended or code[last.position] != last.intended { return none }
 
   var typed = copy code
   typed[first.position] = first.typed

@@ -47,3 +47,9 @@ test described {
   :gap_swap(2)   => "0__9 as 9__0 at position 3"
   :doubled       => "00 as 99 at position 3"
 }
+
+test "a mistake that's past the end of a code can't be made in it" {
+  kind = each(Kind.substitution, :doubled, :gap_swap(1), :gap_swap(1 << 56))
+  position: Size = each(2, 1 << 56)
+  expect Mistake { kind, position, intended: '1', typed: '2' }.made_in("11".char_list()) is none
+}
