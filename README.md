@@ -78,7 +78,7 @@ Luhn's check on 16 digits is counted in about 10 ms, and 34 letters and digits w
 ## What's proved, and what isn't
 **Proved:**
 - The two codes of each miss differ, and exactly that mistake turns the first into the second. A mistake always changes its code, so a swap of equal symbols isn't one.
-- Every figure in a report from `estimate` is an `:estimate`, whose text begins with "est.". Every figure from `count` is `:exact`.
+- Every figure in a report from `estimate` is an `:estimate`, whose text begins with "est.". Every figure from `count` is `:exact`. The proof of `estimate` is checked with the validator that the demo passes, though its label doesn't depend on the validator.
 - If a tally has a miss, its detection rate isn't 1, and its percentage is worked out as less than 100.
 
 **Checked on every call:** that a miss's mistake can be made in its intended code, and for `count`, that the machine accepts both codes. A failure would be a bug here, and panics.
