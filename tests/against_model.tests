@@ -6,51 +6,72 @@ import ./model { Scheme, Typo }
 test "a machine's report is what trying every mistake gives" (seed: u64) {
   var rng = random.new(seed)
   for _ in 0..10 {
-    scheme = model.random_scheme(edit rng)
-    widest_gap = Size(rng.below(5))
-    machine = Machine.new(
-      format_of(scheme),
-      start: 0,
-      step: (state, position, value) => scheme.next[position][state][value],
-      accepts: state => scheme.accepting[state],
-    )
-
-    codes = scheme.valid_codes()
-    if codes.is_empty() {
-      expect checkdigit.count(machine, widest_gap) fails NoValidCodes {}
-      continue
-    }
-
-    report = checkdigit.count(machine, widest_gap)
-    expect report.basis == :all_codes(Nat.from_u64(u64(codes.size)))
-    expect_to_cover(report, scheme, codes, widest_gap, label: tally => :exact(tally))
+    scheme = model.small_scheme(edit rng)
+    expect_right_count(scheme, widest_gap: Size(rng.below(5)))
   }
 }
 
 test "a sample's report is what trying every mistake in its codes gives" (seed: u64) {
   var rng = random.new(seed)
   for _ in 0..10 {
-    scheme = model.random_scheme(edit rng)
-    if scheme.valid_codes().is_empty() { continue }
+    scheme = model.small_scheme(edit rng)
     widest_gap = Size(rng.below(5))
     sampling = Sampling { codes: rng.between(1, 20), seed: rng.below(1000) }
-
-    // The sample is drawn first, so it's the first codes that are accepted.
-    var accepted = List<List<Char>>()
-    report = checkdigit.estimate(format_of(scheme), code => {
-      is_valid = scheme.is_valid(code.char_list())
-      if is_valid { accepted.push(code.char_list()) }
-      is_valid
-    }, widest_gap, sampling)
-
-    expect report.basis == :sample(sampling.codes)
-    codes = accepted.first_items(sampling.codes)
-    expect_to_cover(report, scheme, codes, widest_gap, label: tally => :estimate(tally))
+    expect_right_estimate(scheme, widest_gap, sampling)
   }
 }
 
+test "both reports are right for long codes, with swaps across every gap" (seed: u64) {
+  var rng = random.new(seed)
+  scheme = model.long_scheme(edit rng)
+  expect_right_count(scheme, widest_gap: scheme.allowed.size)
+  expect_right_estimate(scheme, scheme.allowed.size, Sampling { codes: 3, seed: rng.below(1000) })
+}
+
+test "both reports are right for many symbols and states" (seed: u64) {
+  var rng = random.new(seed)
+  scheme = model.wide_scheme(edit rng)
+  expect_right_count(scheme, widest_gap: 1)
+  expect_right_estimate(scheme, 1, Sampling { codes: 10, seed: rng.below(1000) })
+}
+
+fn expect_right_count(scheme: Scheme, widest_gap: Size) {
+  machine = Machine.new(
+    format_of(scheme),
+    start: 0,
+    step: (state, position, value) => scheme.next[position][state][value],
+    accepts: state => scheme.accepting[state],
+  )
+
+  codes = scheme.valid_codes()
+  if codes.is_empty() {
+    expect checkdigit.count(machine, widest_gap) fails NoValidCodes {}
+    return
+  }
+
+  report = checkdigit.count(machine, widest_gap)
+  expect report.basis == :all_codes(Nat.from_u64(u64(codes.size)))
+  expect_to_cover(report, scheme, codes, widest_gap, label: tally => :exact(tally))
+}
+
+fn expect_right_estimate(scheme: Scheme, widest_gap: Size, sampling: Sampling) {
+  if scheme.valid_codes().is_empty() { return }
+
+  // The sample is drawn first, so it's the first codes that are accepted.
+  var accepted = List<List<Char>>()
+  report = checkdigit.estimate(format_of(scheme), code => {
+    is_valid = scheme.is_valid(code.char_list())
+    if is_valid { accepted.push(code.char_list()) }
+    is_valid
+  }, widest_gap, sampling)
+
+  expect report.basis == :sample(sampling.codes)
+  codes = accepted.first_items(sampling.codes)
+  expect_to_cover(report, scheme, codes, widest_gap, label: tally => :estimate(tally))
+}
+
 fn format_of(scheme: Scheme) -> Format {
-  var format = Format.new(model.alphabet, scheme.allowed.size, scheme.look_alikes)
+  var format = Format.new(Text.from_chars(scheme.alphabet), scheme.allowed.size, scheme.look_alikes)
   for position, symbols in scheme.allowed {
     format = format.allowing(Text.from_chars(symbols), position, position)
   }
@@ -85,10 +106,13 @@ fn expect_to_cover(
       .map(typo => { Trial { code, typo, is_missed: scheme.is_valid(typo.typed) } })
   })
 
-  expect trials.all(trial => report.rates_of(trial.typo.kind) is not none)
+  kinds = report.rates().map(rates => rates.kind)
+  expect trials.all(trial => kinds.has(trial.typo.kind))
   for rates in report.rates() {
+    expect report.rates_of(rates.kind) == rates
     of_kind = trials.filter(trial => trial.typo.kind == rates.kind)
     expect rates.overall == label(tally_of(of_kind, _ => true))
+    expect of_kind.all(trial => trial.typo.position < rates.by_position.size)
     for position, figure in rates.by_position {
       expect figure == label(tally_of(of_kind, trial => trial.typo.position == position))
     }

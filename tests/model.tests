@@ -3,10 +3,10 @@
 import checkdigit { Kind }
 import random
 
-pub const alphabet = "abç"
-
-// A small scheme, made at random. Its machine may merge states, and have some that lead nowhere.
+// A scheme with few codes, made at random. Its machine may merge states, and have some that lead
+// nowhere.
 pub data Scheme {
+  alphabet: List<Char>,
   allowed: List<List<Char>>,
   look_alikes: List<Text>,
   // The next state, by position, state and symbol.
@@ -14,11 +14,12 @@ pub data Scheme {
   accepting: List<Bool>,
 }
 
-pub fn random_scheme(edit rng: random.Rng) -> Scheme {
+pub fn small_scheme(edit rng: random.Rng) -> Scheme {
   length = Size(rng.between(1, 5))
   states = Size(rng.between(1, 4))
-  symbols = alphabet.char_list()
+  symbols = "abç".char_list()
   Scheme {
+    alphabet: symbols,
     allowed: List.filled_by(length, _ => rng.sample(symbols, Size(min(3, rng.between(1, 6))))),
     look_alikes: rng.sample<Text>(["ab", "bç", "ba", "a?", "abç!"], Size(rng.below(4))),
     next: List.filled_by(length, _ => {
@@ -28,12 +29,49 @@ pub fn random_scheme(edit rng: random.Rng) -> Scheme {
   }
 }
 
+// Only four positions offer a choice, so that the codes can be listed. They may be far apart.
+pub fn long_scheme(edit rng: random.Rng) -> Scheme {
+  length = Size(rng.between(6, 40))
+  symbols = "abç".char_list()
+  var allowed = List.filled_by(length, _ => rng.sample(symbols, 1))
+  for _ in 0..4 {
+    allowed[rng.below(length)] = rng.sample(symbols, Size(rng.between(2, 3)))
+  }
+
+  shuffling_scheme(symbols, allowed, Size(rng.between(2, 6)), edit rng)
+}
+
+// Has short codes, and many symbols and states.
+pub fn wide_scheme(edit rng: random.Rng) -> Scheme {
+  length = Size(rng.between(2, 3))
+  symbols = "abç0123456789XYZ".char_list()
+  most = if length == 2 { symbols.size } else { 7 }
+  allowed = List.filled_by(length, _ => rng.sample(symbols, Size(rng.between(4, most))))
+  shuffling_scheme(symbols, allowed, Size(rng.between(5, 60)), edit rng)
+}
+
+// Each symbol shuffles the states. If it merged them, a long code's mistakes would be forgotten.
+fn shuffling_scheme(
+  take alphabet: List<Char>,
+  take allowed: List<List<Char>>,
+  states: Size,
+  edit rng: random.Rng,
+) -> Scheme {
+  next = List.filled_by(allowed.size, _ => {
+    shuffles = alphabet.map(_ => rng.sample(List.filled_by(states, state => Int(state)), states))
+    List.filled_by(states, state => shuffles.map(shuffle => shuffle[state]))
+  })
+
+  accepting = List.filled_by(states, _ => rng.chance(0.5))
+  Scheme { alphabet, allowed, look_alikes: ["ab", "bç?", "017"], next, accepting }
+}
+
 pub fn Scheme.is_valid(self, code: [Char]) -> Bool {
   if code.size != @allowed.size { return false }
   var state = 0
   for position, symbol in code {
     if not @allowed[position].has(symbol) { return false }
-    state = @next[position][state][alphabet.char_list().find(symbol) else panic("it's allowed")]
+    state = @next[position][state][@alphabet.find(symbol) else panic("it's allowed")]
   }
 
   @accepting[state]
@@ -52,9 +90,10 @@ pub data Typo { kind: Kind, position: Int, typed: List<Char> }
 
 // Returns every way to mistype a code.
 pub fn Scheme.typos(self, code: [Char], widest_gap: Int) -> List<Typo> {
+  others = Set.of(@alphabet + @look_alikes.join("").char_list())
   var typos = List<Typo>()
   for position, symbol in code {
-    for other in "abç?!".chars {
+    for other in others {
       if other == symbol { continue }
       var typed = copy code
       typed[position] = other
