@@ -1,5 +1,5 @@
 import big { Nat }
-import checkdigit { Figure, Format, Kind, Machine, NoValidCodes, Report, Sampling, Tally }
+import checkdigit { Figure, Format, Kind, Machine, Miss, NoValidCodes, Report, Sampling, Tally }
 import random
 import ./model { Scheme, Typo }
 
@@ -133,4 +133,66 @@ fn expect_to_cover(
   }
 
   expect unlisted.is_empty()
+  expect_one_pair_for_each_confusion(report)
+  expect_table_of_rates(report, length: scheme.allowed.size)
+}
+
+// The places that a miss changes and the symbols there, whichever of its two codes was meant.
+fn confusion(miss: Miss) -> List<(Int, Char, Char, Bool)> {
+  (a, b) = (miss.intended.char_list(), miss.typed.char_list())
+  var places = List<Int>()
+  for position, symbol in a {
+    if symbol != b[position] { places.push(position) }
+  }
+
+  places.map(at => (at, min(a[at], b[at]), max(a[at], b[at]), a[at] == a[places[0]]))
+}
+
+// Look-alikes rank above all else, and then a mistake that's missed in more codes ranks higher.
+fn rank(miss: Miss) -> (Bool, u64) {
+  missed = match miss.figure {
+    :exact(tally) | :estimate(tally) => tally.missed.to_u64() else panic("there are few codes")
+  }
+
+  (miss.mistake.kind is :look_alike, missed)
+}
+
+fn expect_one_pair_for_each_confusion(report: Report) {
+  pairs = report.confusable_pairs()
+  expect pairs.map(rank).reversed().is_sorted()
+
+  var unlisted = report.misses.group_by(confusion)
+  for pair in pairs {
+    alike = unlisted.swap_remove(confusion(pair)) else panic("{pair} repeats another pair")
+    expect alike.has(pair) and alike.all(miss => rank(miss) <= rank(pair))
+  }
+
+  expect unlisted.is_empty()
+}
+
+fn cell(figure: Figure) -> Text {
+  match figure {
+    :exact(tally) => percentage(tally)
+    :estimate(tally) => "est. {percentage(tally)}"
+  }
+}
+
+fn percentage(tally: Tally) -> Text {
+  caught = tally.caught.to_u64() else panic("there are few codes")
+  made = caught + (tally.missed.to_u64() else panic("there are few codes"))
+  if made == 0 { return "n/a" }
+  "{caught * 100 / made}.{caught * 1000 / made % 10}{caught * 10_000 / made % 10}%"
+}
+
+// report.tests checks how the columns are lined up, so this ignores the spaces between them.
+fn expect_table_of_rates(report: Report, length: Int) {
+  columns = report.rates()
+  var rows: List<Text> = ["position {columns.map(rates => "{rates.kind}").join(" ")}"]
+  for position in 0..length {
+    cells = columns.filter_map(rates => rates.by_position.get(position).map(cell))
+    rows.push("{position} {cells.join(" ")}")
+  }
+
+  rows.push("overall {columns.map(rates => cell(rates.overall)).join(" ")}")
+  expect "{report}".lines()[1..].map(line => line.words().list().join(" ")) == rows
 }

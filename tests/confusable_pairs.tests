@@ -20,6 +20,13 @@ test "look-alikes come first, and each pair of symbols is listed once" {
   ]
 }
 
+test "different mistakes with the same position and symbols each have a pair" {
+  anything = Machine.new(Format.new("01", 4), start: 0, step: (_, _, _) => 0, accepts: _ => true)
+  pairs = checkdigit.count(anything, widest_gap: 2).confusable_pairs()
+  expect pairs.filter(pair => pair.mistake.position == 0).map(pair => pair.mistake.kind)
+    == [:substitution, :neighbor_swap, :gap_swap(1), :gap_swap(2), :doubled]
+}
+
 test "mistakes that are missed in more codes come earlier" {
   report = checkdigit.count(schemes.verhoeff(6))
   pairs = report.confusable_pairs()
