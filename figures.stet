@@ -40,10 +40,16 @@ fn Tally.percentage(self) -> Text {
 pub type Figure = exact(Tally) | estimate(Tally)
 
 internal fn Figure.tally(self) -> read Tally {
+  claim self == :exact(result) or self == :estimate(result)
+
   match self {
     :exact(tally) | :estimate(tally) => tally
   }
 }
+
+// A figure's counts as plain numbers, for claims.
+pub spec fn Figure.caught(self) -> Int { @tally().caught.value() }
+pub spec fn Figure.missed(self) -> Int { @tally().missed.value() }
 
 // Shows the detection rate, as in "97.77%" or "est. 97.77%".
 pub Figure is Shown {

@@ -110,14 +110,16 @@ internal fn Report.record(edit self, mistake: Mistake, take caught: Nat, missed:
 
 // Returns the rates of each kind of mistake that was examined.
 pub fn Report.rates(self) -> List<Rates> {
-  claim every rates in result { rates.has_labels_of(@basis) }
+  claim result.map(rates => rates.kind) == @tallies.keys()
+  claim every rates in result { @gives(rates) }
 
   @tallies.map((kind, tallies) => labeled_rates(@basis, kind, tallies))
 }
 
 // Returns none for a swap across a gap that's wider than any that was examined.
 pub fn Report.rates_of(self, kind: Kind) -> Rates? {
-  claim if result is some(rates) { rates.has_labels_of(@basis) }
+  claim (result is not none) == @tallies.has(kind)
+  claim if result is some(rates) { rates.kind == kind and @gives(rates) }
 
   labeled_rates(@basis, kind, try @tallies.get(kind))
 }
@@ -151,8 +153,18 @@ fn is_more_confusable(a: Miss, b: Miss) -> Bool {
 }
 
 fn labeled_rates(basis: Basis, kind: Kind, tallies: [Tally]) -> Rates {
+  claim result.kind == kind and result.has_labels_of(basis) and result.adds_up()
+  claim result.by_position.size == tallies.size
+  claim every position, figure in result.by_position { figure.tally() == tallies[position] }
+
   var overall = Tally {}
-  for tally in tallies { overall = overall.plus(tally) }
+  for position, tally in tallies {
+    invariant overall.caught.value() == tallies[..position].sum(each => each.caught.value())
+    invariant overall.missed.value() == tallies[..position].sum(each => each.missed.value())
+
+    overall = overall.plus(tally)
+  }
+
   Rates {
     kind,
     overall: basis.label(overall),
@@ -164,4 +176,19 @@ fn labeled_rates(basis: Basis, kind: Kind, tallies: [Tally]) -> Rates {
 pub spec fn Rates.has_labels_of(self, basis: Basis) -> Bool {
   (@overall is :estimate(_)) == (basis is :sample(_))
     and every figure in @by_position { (figure is :estimate(_)) == (basis is :sample(_)) }
+}
+
+// Whether the overall figure is the sum of all the positions.
+pub spec fn Rates.adds_up(self) -> Bool {
+  @overall.caught() == @by_position.sum(figure => figure.caught())
+    and @overall.missed() == @by_position.sum(figure => figure.missed())
+}
+
+// Whether these are the report's own tallies for their kind, rightly labeled and added up.
+pub spec fn Report.gives(self, rates: Rates) -> Bool {
+  rates.has_labels_of(@basis)
+    and rates.adds_up()
+    and @tallies.get(rates.kind) is some(tallies)
+    and rates.by_position.size == tallies.size
+    and every position, figure in rates.by_position { figure.tally() == tallies[position] }
 }
