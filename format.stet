@@ -29,6 +29,7 @@ pub type Format {
   allowed: List<List<Char>>,
   look_alikes: List<List<Char>>,
 }
+  claim every symbols in @allowed { symbols.all_distinct(symbol => symbol) }
 
 // Describes codes of `length` symbols, each of which is a character of `alphabet`. Each text in
 // `look_alikes` is a group of characters that can be mistaken for one another, such as "1Il". They
@@ -61,12 +62,16 @@ pub fn Format.length(self) -> Size { @allowed.size }
 
 pub fn Format.symbols_at(self, position: Int) -> [Char] {
   require 0 <= position < @length()
+  claim every symbol: Char { result.has(symbol) == @allows_at(position, symbol) }
+  claim result.all_distinct(symbol => symbol)
 
   @allowed[position]
 }
 
 // Whether a code has the right length, and an allowed symbol at each position.
 pub fn Format.fits(self, code: [Char]) -> Bool {
+  claim result == @allows(code)
+
   if code.size != @length() { return false }
   for position, symbol in code {
     if not @allowed[position].has(symbol) { return false }
@@ -77,10 +82,26 @@ pub fn Format.fits(self, code: [Char]) -> Bool {
 
 // Returns the other characters that share a group with this one, each of them once.
 pub fn Format.look_alikes_of(self, symbol: Char) -> List<Char> {
+  claim every other: Char { result.has(other) == @look_alike(symbol, other) }
+  claim result.all_distinct(other => other)
+
   var others = List<Char>()
-  for group in @look_alikes {
+  for done, group in @look_alikes {
+    invariant others.all_distinct(other => other)
+    invariant every other: Char {
+      others.has(other)
+        == (other != symbol
+          and any earlier in @look_alikes[..done] { earlier.has(symbol) and earlier.has(other) })
+    }
+
     if not group.has(symbol) { continue }
-    for other in group {
+    spec before = others
+    for at, other in group {
+      invariant others.all_distinct(each => each)
+      invariant every each: Char {
+        others.has(each) == (before.has(each) or (each != symbol and group[..at].has(each)))
+      }
+
       if other != symbol { others.push_unique(other) }
     }
   }
@@ -89,6 +110,8 @@ pub fn Format.look_alikes_of(self, symbol: Char) -> List<Char> {
 }
 
 fn distinct_symbols(text: Str) -> List<Char> fails FormatError {
+  claim if succeeds { result.all_distinct(symbol => symbol) }
+
   if text.is_empty() { fail :no_symbols }
   var seen = Set<Char>()
   for symbol in text.chars {
@@ -97,4 +120,18 @@ fn distinct_symbols(text: Str) -> List<Char> fails FormatError {
   }
 
   seen.keys()
+}
+
+// The claims are written in terms of these definitions.
+
+pub spec fn Format.allows_at(self, position: Int, symbol: Char) -> Bool {
+  0 <= position < @allowed.size and @allowed[position].has(symbol)
+}
+
+pub spec fn Format.allows(self, code: [Char]) -> Bool {
+  code.size == @allowed.size and every position, symbol in code { @allows_at(position, symbol) }
+}
+
+pub spec fn Format.look_alike(self, a: Char, b: Char) -> Bool {
+  a != b and any group in @look_alikes { group.has(a) and group.has(b) }
 }
