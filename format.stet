@@ -135,3 +135,5 @@ pub spec fn Format.allows(self, code: [Char]) -> Bool {
 pub spec fn Format.look_alike(self, a: Char, b: Char) -> Bool {
   a != b and any group in @look_alikes { group.has(a) and group.has(b) }
 }
+
+pub spec fn Format.value_of(self, symbol: Char) -> Int { @alphabet.find(symbol) else -1 }

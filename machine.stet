@@ -1,6 +1,8 @@
 // A checking scheme as a state machine, which reads a code from left to right.
 import ./format { Format }
 
+part proofs/machine
+
 // States are numbered separately at each position, in the order in which they were found.
 internal type State = Size
 
@@ -26,34 +28,83 @@ pub fn Machine.new<S: Key + Copy + Owned>(
   step: fn(S, Int, Int) -> S,
   accepts: fn(S) -> Bool,
 ) -> Machine {
+  claim identical(result.format, format)
+  claim every code: List<Char> {
+    every trace: List<S> {
+      if format.allows(code) and is_trace(trace, format, start, step, code) {
+        result.passes(code) == accepts(trace[code.size])
+      }
+    }
+  }
+
   var states: List<S> = [start], moves = List<Moves>()
+  spec var layers: List<List<S>> = [states]  // The states that were found at each position.
   for position in 0..format.length() {
-    invariant moves.size == position
-    invariant every earlier, moves_there in moves {
-      every symbol: Char { moves_there.has(symbol) == format.allows_at(earlier, symbol) }
+    invariant moves.size == position and layers.size == position + 1
+    invariant layers[0] == [old start] and layers[position] == states
+    invariant every at, moves_there in moves {
+      (every symbol: Char { moves_there.has(symbol) == format.allows_at(at, symbol) })
+        and follow_step(moves_there, format, at, layers[at], layers[at + 1], step)
     }
 
     var numbers = Map<S, State>(), moves_here = Moves()
     symbols = format.symbols_at(position)
     for done, symbol in symbols {
       invariant every each: Char { moves_here.has(each) == symbols[..done].has(each) }
+      invariant is_numbered(numbers)
+      invariant follow_step(moves_here, format, position, states, numbers.keys(), step)
 
       value = format.alphabet.find(symbol) else panic("an allowed symbol is in the alphabet")
-      moves_here[symbol] = states.map(state => {
-        numbers.get_or_insert(step(state, position, value), numbers.size)
-      })
+      moves_here[symbol] = number_all(states, edit numbers, state => step(state, position, value))
     }
 
     moves.push(moves_here)
     states = numbers.keys()
+    spec layers = layers + [states]
   }
 
   var accepting = Set<State>()
   for number, state in states {
+    invariant every each: Int {
+      accepting.has(each) == (0 <= each < number and accepts(states[each]))
+    }
+
     if accepts(state) { accepting.add(number) }
   }
 
-  Machine { format, moves, accepting }
+  machine = Machine { format, moves, accepting }
+  prove every code: List<Char> {
+    every trace: List<S> {
+      if machine.format.allows(code) and is_trace(trace, machine.format, old start, step, code) {
+        machine.passes(code) == accepts(trace[code.size])
+      }
+    }
+  } by {
+    follows_trace(machine, layers, code, trace, 0, start_state)
+  }
+
+  machine
+}
+
+// Returns the number of the state that each state leads to, and numbers those that are new.
+fn number_all<S: Key + Copy + Owned>(
+  states: [S],
+  edit numbers: Map<S, State>,
+  step: fn(S) -> S,
+) -> List<State> {
+  proved require is_numbered(numbers)
+  claim is_numbered(numbers) and (old numbers).keys().is_prefix_of(numbers.keys())
+  claim leads(result, states, numbers.keys(), step)
+
+  var targets = List<State>()
+  for done, state in states {
+    invariant is_numbered(numbers) and (old numbers).keys().is_prefix_of(numbers.keys())
+    invariant leads(targets, states[..done], numbers.keys(), step)
+
+    targets.push(numbers.get_or_insert(step(state), numbers.size))
+  }
+
+  targets
 }
 
 // Whether a code fits the format and passes the check.
@@ -113,4 +164,17 @@ internal spec fn Machine.run(self, position: Int, state: Int, symbols: [Char]) -
 // Whether a code is valid.
 pub spec fn Machine.passes(self, code: [Char]) -> Bool {
   code.size == @format.length() and @accepting.has(@run(0, start_state, code))
+}
+
+// Whether these are the states that `step` goes through as it reads a code.
+spec fn is_trace<S: Key>(
+  trace: [S],
+  format: Format,
+  start: S,
+  step: fn(S, Int, Int) -> S,
+  code: [Char],
+) -> Bool {
+  trace.size == code.size + 1 and trace[0] == start and every position, symbol in code {
+    trace[position + 1] == step(trace[position], position, format.value_of(symbol))
+  }
 }
