@@ -41,12 +41,7 @@ pub fn count(scheme: Machine, widest_gap: Size = 1) -> Report fails NoValidCodes
     }
   }
 
-  found = paired_states.count(scheme, widest_gap)
-  if not found.misses.all(miss => scheme.is_valid(miss.intended) and scheme.is_valid(miss.typed)) {
-    panic("both codes of an example are valid")
-  }
-
-  found
+  paired_states.count(scheme, widest_gap)
 }
 
 // Makes every mistake in a random sample of valid codes. `is_valid` is only asked about codes that

@@ -11,11 +11,26 @@ internal const start_state: State = 0
 // For each symbol that a position allows, the state that it leads to from each state.
 type Moves = Map<Char, List<State>>
 
-pub type Machine { pub readonly format: Format, moves: List<Moves>, internal accepting: Set<State> }
-  where moves.size == format.length()
+pub type Machine {
+  pub readonly format: Format,
+  moves: List<Moves>,
+  internal accepting: Set<State>,
+  // How many states there are at each position, and at the end.
+  state_counts: ProofOnly<List<Int>>,
+} where moves.size == format.length()
   claim every position, moves in @moves {
     every symbol: Char { moves.has(symbol) == @format.allows_at(position, symbol) }
   }
+
+  // No move leads to a state that isn't there.
+  claim @state_counts.size == @moves.size + 1
+    and start_state < @state_counts[0]
+    and every position, moves in @moves {
+      every _, targets in moves {
+        targets.size == @state_counts[position]
+          and every target in targets { target < @state_counts[position + 1] }
+      }
+    }
 
 // Builds a machine by following `step` from `start` to each state that a code can reach. `step` is
 // given a state, a position and the value of the symbol there, and returns the next state. A code
@@ -72,7 +87,13 @@ pub fn Machine.new<S: Key + Copy + Owned>(
     if accepts(state) { accepting.add(number) }
   }
 
-  machine = Machine { format, moves, accepting }
+  machine = Machine {
+    format,
+    moves,
+    accepting,
+    state_counts: proof_only(layers.map(layer => layer.size)),
+  }
+
   prove every code: List<Char> {
     every trace: List<S> {
       if machine.format.allows(code) and is_trace(trace, machine.format, old start, step, code) {
@@ -109,6 +130,7 @@ fn number_all<S: Key + Copy + Owned>(
 
 // Whether a code fits the format and passes the check.
 pub fn Machine.is_valid(self, code: Str) -> Bool {
+  claim never panics
   claim result == @passes(code.char_list())
   claim if result { @format.allows(code.char_list()) }
 
@@ -122,6 +144,7 @@ internal fn Machine.accepts(self, code: [Char]) -> Bool {
   if code.size != @moves.size { return false }
   var state = start_state
   for position, symbol in code {
+    invariant state < @state_counts[position]
     invariant @run(position, state, code[position..]) == @run(0, start_state, code)
 
     next = @moves_on(position, symbol) else return false

@@ -140,15 +140,19 @@ pub spec fn Mistake.can_be_made_in(self, code: [Char]) -> Bool {
   }
 }
 
+pub spec fn Mistake.applied_to(self, code: [Char]) -> [Char] {
+  require @can_be_made_in(code)
+
+  at = @position
+  match @kind {
+    :substitution | :look_alike => code.with_item_at(at, @typed)
+    :neighbor_swap => code.with_item_at(at, code[at + 1]).with_item_at(at + 1, code[at])
+    :gap_swap(gap) => code.with_item_at(at, code[at + gap + 1]).with_item_at(at + gap + 1, code[at])
+    :doubled => code.with_item_at(at, @typed).with_item_at(at + 1, @typed)
+  }
+}
+
 // Whether exactly this mistake, and nothing else, turns `code` into `typed`.
 pub spec fn Mistake.turns(self, code: [Char], typed: [Char]) -> Bool {
-  at = @position
-  @can_be_made_in(code)
-    and typed == match @kind {
-      :substitution | :look_alike => code.with_item_at(at, @typed)
-      :neighbor_swap => code.with_item_at(at, code[at + 1]).with_item_at(at + 1, code[at])
-      :gap_swap(gap) =>
-        code.with_item_at(at, code[at + gap + 1]).with_item_at(at + gap + 1, code[at])
-      :doubled => code.with_item_at(at, @typed).with_item_at(at + 1, @typed)
-    }
+  @can_be_made_in(code) and typed == @applied_to(code)
 }

@@ -5,9 +5,11 @@
 // read the same symbols after it, so the beginnings and endings of codes are counted just once, for
 // each pair of states. That leaves only the few positions that a mistake spans to be followed.
 import big { Nat }
-import ./machine { Machine, State, start_state }
+import ./machine { Machine, State, start_state, stuck }
 import ./mistakes { Change, Mistake }
 import ./report { Codes, Report }
+
+part proofs/paired_states
 
 // The states of the copy that reads the intended code, and of the one that reads the typed code.
 type Pair = (State, State)
@@ -23,6 +25,8 @@ type Counter {
   // At each position, the endings that both copies accept from a pair.
   endings: List<Paths>,
 }
+  claim are_all_beginnings(@machine, @beginnings)
+  claim are_all_endings(@machine, @endings)
 
 pub data NoValidCodes {}
 
@@ -31,6 +35,10 @@ pub NoValidCodes is Shown {
 }
 
 internal fn count(machine: Machine, widest_gap: Size) -> Report fails NoValidCodes {
+  claim if succeeds {
+    result.basis is :all_codes(_) and has_valid_examples(machine, result)
+  }
+
   counter = Counter { machine, beginnings: beginnings_of(machine), endings: endings_of(machine) }
   valid = counter.endings[0].get((start_state, start_state)) else fail NoValidCodes {}
 
@@ -41,9 +49,15 @@ internal fn count(machine: Machine, widest_gap: Size) -> Report fails NoValidCod
 
 // Records some mistakes that have the same kind, position and intended symbol.
 fn Counter.record(self, group: [Mistake], edit report: Report) {
+  claim report.basis == old report.basis
+  claim if has_valid_examples(@machine, old report) { has_valid_examples(@machine, report) }
+
   // The codes that a mistake can be made in are those that are valid when it isn't made.
   unharmed = @lead_up(without_slip(group[0].first_change()), group[0].last_change(), _ => true)
   for mistake in group {
+    invariant report.basis == old report.basis
+    invariant if has_valid_examples(@machine, old report) { has_valid_examples(@machine, report) }
+
     possible = @finish(unharmed, without_slip(mistake.last_change())) else continue
     missed = @missed(mistake)
     caught = possible.count.checked_sub(missed?.count else Nat.zero())
@@ -57,11 +71,23 @@ fn without_slip(change: Change) -> Change { Change { ..change, typed: change.int
 // Follows every beginning through a mistake's first change and its gap, to just before its last.
 // At the end of a gap, it keeps only the pairs that are wanted.
 fn Counter.lead_up(self, first: Change, last: Change, is_wanted: fn(Pair) -> Bool) -> Paths {
+  claim every slip: Slip {
+    if slip.first == first and slip.last.position == last.position {
+      slip.has_beginnings(@machine, last.position, result)
+    }
+  }
+
   if first.position == last.position { return @beginnings[first.position] }
-  var paths = advance(@machine, @beginnings[first.position], [first], _ => true)
+  var paths = advance(@machine, @beginnings[first.position], first.position, [first], _ => true)
   for position in first.position + 1..last.position {
+    invariant every slip: Slip {
+      if slip.first == first and slip.last.position == last.position {
+        slip.has_beginnings(@machine, position, paths)
+      }
+    }
+
     is_inside = position + 1 < last.position
-    paths = advance(@machine, paths, typed_correctly(@machine, position), pair => {
+    paths = advance(@machine, paths, position, typed_correctly(@machine, position), pair => {
       is_inside or is_wanted(pair)
     })
   }
@@ -71,6 +97,10 @@ fn Counter.lead_up(self, first: Change, last: Change, is_wanted: fn(Pair) -> Boo
 
 // Returns the codes in which a mistake is missed.
 fn Counter.missed(self, mistake: Mistake) -> Codes? {
+  claim if result is some(codes) {
+    codes.count.value() > 0 and is_missed_in(@machine, mistake, codes.example)
+  }
+
   last = mistake.last_change()
   intended_moves = try @machine.moves_on(last.position, last.intended)
   typed_moves = try @machine.moves_on(last.position, last.typed)
@@ -81,19 +111,48 @@ fn Counter.missed(self, mistake: Mistake) -> Codes? {
     endings.has((intended_moves[intended], typed_moves[typed]))
   })
 
-  @finish(paths, last)
+  spec slip = Slip { first: mistake.first_change(), last }
+  prove slip.has_beginnings(@machine, last.position, paths)
+  found = @finish(paths, last)
+  proof if found is some(codes) { slip_is_mistake(@machine, slip, mistake, codes.example) }
+  found
 }
 
 // Follows paths through a mistake's last change and on to the end. Returns the codes that both
 // copies accept.
 fn Counter.finish(self, paths: Paths, last: Change) -> Codes? {
+  claim every slip: Slip {
+    if slip.last == last
+        and slip.has_beginnings(@machine, last.position, paths)
+        and result is some(codes) {
+      codes.count.value() > 0 and slip.is_missed_in(@machine, codes.example)
+    }
+  }
+
   intended_moves = try @machine.moves_on(last.position, last.intended)
   typed_moves = try @machine.moves_on(last.position, last.typed)
 
   var count = Nat.zero(), example: List<Char>? = none
   for (intended, typed), before in paths {
+    invariant every slip: Slip {
+      if slip.last == last
+          and slip.has_beginnings(@machine, last.position, paths)
+          and example is some(code) {
+        count.value() > 0 and slip.is_missed_in(@machine, code)
+      }
+    }
+
     pair = (intended_moves[intended], typed_moves[typed])
     after = @endings[last.position + 1].get(pair) else continue
+    prove every slip: Slip {
+      if slip.last == last and slip.has_beginnings(@machine, last.position, paths) {
+        before.count.value() * after.count.value() > 0
+          and slip.is_missed_in(@machine, before.example + [last.intended] + after.example)
+      }
+    } by {
+      parts_join(@machine, slip, (intended, typed), before.example, after.example)
+    }
+
     count = count.add(before.count.mul(after.count))
     if example is none { example = before.example + [last.intended] + after.example }
   }
@@ -102,38 +161,88 @@ fn Counter.finish(self, paths: Paths, last: Change) -> Codes? {
 }
 
 fn beginnings_of(machine: Machine) -> List<Paths> {
+  claim are_all_beginnings(machine, result)
+
   var beginnings: List<Paths> = [Map.of_pairs([((start_state, start_state), empty_path())])]
   for position in 0..machine.format.length() {
+    invariant beginnings.size == position + 1
+    invariant every at, paths in beginnings { are_beginnings(machine, at, paths) }
+
     ways = typed_correctly(machine, position)
-    beginnings.push(advance(machine, beginnings[position], ways, _ => true))
+    beginnings.push(advance(machine, beginnings[position], position, ways, _ => true))
   }
 
   beginnings
 }
 
 fn endings_of(machine: Machine) -> List<Paths> {
+  claim are_all_endings(machine, result)
+
   length = machine.format.length()
   var endings = List.filled(length + 1, Paths())
-  for intended in machine.accepting {
-    for typed in machine.accepting { endings[length][(intended, typed)] = empty_path() }
-  }
-
+  endings[length] = accepting_pairs(machine)
   for position in reverse 0..length {
+    invariant endings.size == length + 1
+    invariant every at in position..length + 1 { are_endings(machine, at, endings[at]) }
+
     endings[position] = retreat(machine, endings[position + 1], position)
   }
 
   endings
 }
 
+fn accepting_pairs(machine: Machine) -> Paths {
+  claim are_endings(machine, machine.format.length(), result)
+
+  var paths = Paths()
+  for intended in machine.accepting {
+    for typed in machine.accepting { paths[(intended, typed)] = empty_path() }
+  }
+
+  paths
+}
+
 // Lengthens each path by one position, in each of the ways that are given.
-fn advance(machine: Machine, paths: Paths, ways: [Change], is_wanted: fn(Pair) -> Bool) -> Paths {
+fn advance(
+  machine: Machine,
+  paths: Paths,
+  position: Size,
+  ways: [Change],
+  is_wanted: fn(Pair) -> Bool,
+) -> Paths {
+  claim every slip: Slip {
+    if slip.continues(machine, position, paths, ways) {
+      slip.has_beginnings(machine, position + 1, result)
+    }
+  }
+
   var longer = Paths()
   for way in ways {
-    intended_moves = machine.moves_on(way.position, way.intended) else continue
-    typed_moves = machine.moves_on(way.position, way.typed) else continue
+    invariant every slip: Slip {
+      if slip.continues(machine, position, paths, ways) {
+        slip.has_beginnings(machine, position + 1, longer)
+      }
+    }
+
+    intended_moves = machine.moves_on(position, way.intended) else continue
+    typed_moves = machine.moves_on(position, way.typed) else continue
     for (intended, typed), codes in paths {
+      invariant every slip: Slip {
+        if slip.continues(machine, position, paths, ways) {
+          slip.has_beginnings(machine, position + 1, longer)
+        }
+      }
+
       pair = (intended_moves[intended], typed_moves[typed])
       if not is_wanted(pair) { continue }
+      prove every slip: Slip {
+        if slip.continues(machine, position, paths, ways) {
+          slip.leads_to(machine, codes.example + [way.intended], pair)
+        }
+      } by {
+        runs_join(machine, slip, 0, start_state, codes.example, [way.intended])
+      }
+
       add_paths(edit longer, pair, codes.count, () => codes.example + [way.intended])
     }
   }
@@ -143,17 +252,26 @@ fn advance(machine: Machine, paths: Paths, ways: [Change], is_wanted: fn(Pair) -
 
 // Returns the endings that start at a position, given those that start at the next one.
 fn retreat(machine: Machine, endings: Paths, position: Size) -> Paths {
+  proved require are_endings(machine, position + 1, endings)
+  claim are_endings(machine, position, result)
+
   var longer = Paths()
   for symbol in machine.format.symbols_at(position) {
-    moves = machine.moves_on(position, symbol) else panic("an allowed symbol has moves")
-    var sources = Map<State, List<State>>()
-    for source, target in moves { sources.get_or_insert(target, []).push(source) }
+    invariant are_endings(machine, position, longer)
 
+    moves = machine.moves_on(position, symbol) else panic("an allowed symbol has moves")
+    sources = sources_of(moves)
     for (intended, typed), codes in endings {
+      invariant are_endings(machine, position, longer)
+
       intended_sources = sources.get(intended) else continue
       typed_sources = sources.get(typed) else continue
       for a in intended_sources {
+        invariant are_endings(machine, position, longer)
+
         for b in typed_sources {
+          invariant are_endings(machine, position, longer)
+
           add_paths(edit longer, (a, b), codes.count, () => [symbol] + codes.example)
         }
       }
@@ -161,6 +279,30 @@ fn retreat(machine: Machine, endings: Paths, position: Size) -> Paths {
   }
 
   longer
+}
+
+// Returns the states that lead to each state.
+fn sources_of(moves: [State]) -> Map<State, List<State>> {
+  claim every target: State {
+    every source: State {
+      (if result.get(target) is some(list) { list.count_of(source) } else { 0 })
+        == if moves.get(source) == target { 1 } else { 0 }
+    }
+  }
+
+  var sources = Map<State, List<State>>()
+  for done, next in moves {
+    invariant every target: State {
+      every source: State {
+        (if sources.get(target) is some(list) { list.count_of(source) } else { 0 })
+          == if source < done and moves[source] == target { 1 } else { 0 }
+      }
+    }
+
+    sources.get_or_insert(next, []).push(done)
+  }
+
+  sources
 }
 
 fn add_paths(edit paths: Paths, pair: Pair, count: Nat, example: fn() -> List<Char>) {
