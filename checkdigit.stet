@@ -10,6 +10,8 @@ import ./paired_states
 import ./report
 import ./sampling as sampler
 
+pub type Outcome = report.Outcome
+
 pub type Format = formats.Format
 pub type FormatError = formats.FormatError
 pub type Machine = machine.Machine

@@ -25,12 +25,17 @@ internal fn Tally.plus(self, other: Tally) -> Tally {
 fn Tally.basis_points(self) -> u64? {
   claim (result is none) == (@caught.is_zero() and @missed.is_zero())
   claim if result is some(points) { points <= 10_000 and (points == 10_000) == @missed.is_zero() }
+  claim if result is some(points) {
+    points == @caught.value() * 10_000 / (@caught.value() + @missed.value())
+  }
 
   division = try @caught.mul(Nat.from_u64(10_000)).div_rem(@total())
   division.quotient.to_u64() else panic("no more mistakes are caught than are made")
 }
 
 fn Tally.percentage(self) -> Text {
+  claim if @missed.value() > 0 { not result.contains("100") }
+
   points = @basis_points() else return "n/a"
   "{points / 100}.{(points % 100).zero_pad(2)}%"
 }
@@ -55,6 +60,7 @@ pub spec fn Figure.missed(self) -> Int { @tally().missed.value() }
 pub Figure is Shown {
   fn text(self) -> Text {
     claim if self is :estimate(_) { result.starts_with("est. ") }
+    claim if @missed() > 0 { not result.contains("100") }
 
     match self {
       :exact(tally) => tally.percentage()

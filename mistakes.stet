@@ -156,3 +156,7 @@ pub spec fn Mistake.applied_to(self, code: [Char]) -> [Char] {
 pub spec fn Mistake.turns(self, code: [Char], typed: [Char]) -> Bool {
   @can_be_made_in(code) and typed == @applied_to(code)
 }
+
+pub spec fn Mistake.is_at(self, kind: Kind, position: Int) -> Bool {
+  @kind == kind and @position == position
+}

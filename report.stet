@@ -44,6 +44,13 @@ pub Miss is Shown {
 // A mistake that changes two symbols is counted at the position of the first.
 pub data Rates { kind: Kind, overall: Figure, by_position: List<Figure> }
 
+// How often one mistake was caught and missed, for claims.
+pub spec data Outcome { mistake: Mistake, caught: Int, missed: Int }
+
+pub spec fn Miss.outcome(self) -> Outcome {
+  Outcome { mistake: @mistake, caught: @figure.caught(), missed: @figure.missed() }
+}
+
 pub type Report {
   pub readonly basis: Basis,
   length: Size,
@@ -51,22 +58,95 @@ pub type Report {
   tallies: Map<Kind, List<Tally>>,
   // These are in order of kind, and then of position.
   pub readonly misses: List<Miss>,
+  // Each mistake that was recorded, whether it was missed or not.
+  pub readonly outcomes: ProofOnly<List<Outcome>>,
 }
   claim every miss in @misses { (miss.figure is :estimate(_)) == (@basis is :sample(_)) }
+
+  // The misses are just the mistakes that were ever missed.
+  claim @misses.map(miss => miss.outcome()) == @outcomes.filter(outcome => outcome.missed > 0)
+
+  // Each outcome is counted at its own kind and position, and nothing else is.
+  claim every outcome in @outcomes {
+    outcome.caught >= 0
+      and outcome.missed >= 0
+      and @tallies.has(outcome.mistake.kind)
+      and outcome.mistake.position < @tallies[outcome.mistake.kind].size
+  }
+  claim every kind, tallies in @tallies {
+    tallies.size <= @length and every position, tally in tallies {
+      tally.caught.value() == caught_at(@outcomes, kind, position)
+        and tally.missed.value() == missed_at(@outcomes, kind, position)
+    }
+  }
 
 // Shows a table of detection rates, with a column for each kind and a row for each position.
 pub Report is Shown {
   fn text(self) -> Text {
-    columns = @rates()
-    var rows: List<List<Text>> = [["position"] + columns.map(rates => "{rates.kind}")]
-    for position in 0..@length {
-      cells = columns.map(rates => rates.by_position.get(position).map(rate => "{rate}") else "")
-      rows.push(["{position}"] + cells)
+    rows = @rows()
+    grid = unicode.format_table(rows, List.filled(rows[0].size, unicode.Align.right))
+    "Mistakes caught, {@basis}\n{grid.trim_end()}"
+  }
+}
+
+// Returns the table's cells: the headings, a row for each position, and then the overall rates.
+fn Report.rows(self) -> List<List<Text>> {
+  claim result.size == @length + 2 and every row in result { row.size == @tallies.size + 1 }
+
+  // After a miss, its kind's column has no 100% in the row of its position, or in the last.
+  claim every miss in @misses {
+    every column, kind in @tallies.keys() {
+      if kind == miss.mistake.kind {
+        not result[miss.mistake.position + 1][column + 1].contains("100")
+          and not result[@length + 1][column + 1].contains("100")
+      }
+    }
+  }
+
+  claim if @basis is :sample(_) {
+    every row in result[1..] {
+      every cell in row[1..] { cell == "" or cell.starts_with("est. ") }
+    }
+  }
+
+  columns = @rates()
+  var rows: List<List<Text>> = [["position"] + columns.map(rates => "{rates.kind}")]
+  for position in 0..@length {
+    invariant rows.size == position + 1 and rows[0].size == columns.size + 1
+    invariant every at in 0..position {
+      shows(rows[at + 1], columns.map(rates => rates.by_position.get(at)))
     }
 
-    rows.push(["overall"] + columns.map(rates => "{rates.overall}"))
-    grid = unicode.format_table(rows, List.filled(columns.size + 1, unicode.Align.right))
-    "Mistakes caught, {@basis}\n{grid.trim_end()}"
+    rows.push(row("{position}", columns.map(rates => rates.by_position.get(position))))
+  }
+
+  rows.push(row("overall", columns.map(rates => some(rates.overall))))
+  rows
+}
+
+// A kind that can't start at a position has no figure there.
+fn row(take heading: Text, figures: [Figure?]) -> List<Text> {
+  claim shows(result, figures)
+
+  var cells: List<Text> = [heading]
+  for done, figure in figures {
+    invariant shows(cells, figures[..done])
+
+    cells.push(if figure is some(rate) { rate.text() } else { "" })
+  }
+
+  cells
+}
+
+spec fn shows(row: [Text], figures: [Figure?]) -> Bool {
+  row.size == figures.size + 1 and every column, figure in figures {
+    cell = row[column + 1]
+    if figure is some(rate) {
+      (rate is :exact(_) or cell.starts_with("est. "))
+        and (rate.missed() == 0 or not cell.contains("100"))
+    } else {
+      cell == ""
+    }
   }
 }
 
@@ -75,15 +155,24 @@ internal data Codes { count: Nat, example: List<Char> }
 
 // Starts a report in which no mistakes have been made.
 internal fn Report.new(take basis: Basis, format: Format, widest_gap: Size) -> Report {
+  claim result.basis == basis and result.outcomes.size == 0 and result.misses.size == 0
+
   tallies = Map.of(mistakes.kinds(format, widest_gap), kind => {
     (kind, List.filled(format.length() - kind.span(), Tally {}))
   })
 
-  Report { basis, length: format.length(), tallies, misses: [] }
+  Report { basis, length: format.length(), tallies, misses: [], outcomes: proof_only([]) }
 }
 
 // Records what became of one mistake. It can't be recorded as missed without an example.
 internal fn Report.record(edit self, mistake: Mistake, take caught: Nat, missed: Codes?) {
+  proved require if missed is some(codes) {
+    codes.count.value() > 0 and mistake.can_be_made_in(codes.example)
+  }
+
+  claim @outcomes
+    == old @outcomes
+      + [Outcome { mistake, caught: caught.value(), missed: missed?.count.value() else 0 }]
   claim @basis == old @basis
   claim @misses.size == old @misses.size + if missed is none { 0 } else { 1 }
   claim (old @misses).is_prefix_of(@misses)
@@ -96,6 +185,9 @@ internal fn Report.record(edit self, mistake: Mistake, take caught: Nat, missed:
   tally = Tally { caught, missed: missed?.count else Nat.zero() }
   edit by_position = @tallies.get(mistake.kind) else panic("the report has each kind that's tried")
   by_position[mistake.position] = by_position[mistake.position].plus(tally)
+  @outcomes = proof_only(
+    @outcomes + [Outcome { mistake, caught: tally.caught.value(), missed: tally.missed.value() }]
+  )
 
   if missed is some(codes) {
     typed = mistake.made_in(codes.example) else panic("a mistake can be made in its example")
@@ -112,6 +204,13 @@ internal fn Report.record(edit self, mistake: Mistake, take caught: Nat, missed:
 pub fn Report.rates(self) -> List<Rates> {
   claim result.map(rates => rates.kind) == @tallies.keys()
   claim every rates in result { @gives(rates) }
+  claim every rates in result {
+    every miss in @misses {
+      if miss.mistake.kind == rates.kind { rates.admits(miss) }
+    }
+  } by {
+    miss_is_admitted(self, rates, miss)
+  }
 
   @tallies.map((kind, tallies) => labeled_rates(@basis, kind, tallies))
 }
@@ -120,6 +219,12 @@ pub fn Report.rates(self) -> List<Rates> {
 pub fn Report.rates_of(self, kind: Kind) -> Rates? {
   claim (result is not none) == @tallies.has(kind)
   claim if result is some(rates) { rates.kind == kind and @gives(rates) }
+  claim every miss in @misses {
+    if miss.mistake.kind == kind { result is some(rates) and rates.admits(miss) }
+  } by {
+    miss_is_recorded(self, miss)
+    if result is some(rates) { miss_is_admitted(self, rates, miss) }
+  }
 
   labeled_rates(@basis, kind, try @tallies.get(kind))
 }
@@ -184,11 +289,46 @@ pub spec fn Rates.adds_up(self) -> Bool {
     and @overall.missed() == @by_position.sum(figure => figure.missed())
 }
 
-// Whether these are the report's own tallies for their kind, rightly labeled and added up.
+// Whether these are the report's rates for their kind, rightly labeled and added up.
 pub spec fn Report.gives(self, rates: Rates) -> Bool {
   rates.has_labels_of(@basis)
     and rates.adds_up()
     and @tallies.get(rates.kind) is some(tallies)
     and rates.by_position.size == tallies.size
-    and every position, figure in rates.by_position { figure.tally() == tallies[position] }
+    and every position, figure in rates.by_position {
+      figure.caught() == caught_at(@outcomes, rates.kind, position)
+        and figure.missed() == missed_at(@outcomes, rates.kind, position)
+    }
+}
+
+pub spec fn caught_at(outcomes: [Outcome], kind: Kind, position: Int) -> Int {
+  outcomes.sum(outcome => if outcome.mistake.is_at(kind, position) { outcome.caught } else { 0 })
+}
+
+pub spec fn missed_at(outcomes: [Outcome], kind: Kind, position: Int) -> Int {
+  outcomes.sum(outcome => if outcome.mistake.is_at(kind, position) { outcome.missed } else { 0 })
+}
+
+// Whether a miss shows in its own figure, in its position's, and in the overall one.
+pub spec fn Rates.admits(self, miss: Miss) -> Bool {
+  position = miss.mistake.position
+  position < @by_position.size
+    and 0 < miss.figure.missed() <= @by_position[position].missed() <= @overall.missed()
+}
+
+proof fn miss_is_admitted(report: Report, rates: Rates, miss: Miss) {
+  require report.gives(rates), report.misses.has(miss), miss.mistake.kind == rates.kind
+  claim rates.admits(miss)
+
+  miss_is_recorded(report, miss)
+  prove missed_at(report.outcomes, rates.kind, miss.mistake.position) >= miss.figure.missed()
+}
+
+proof fn miss_is_recorded(report: Report, miss: Miss) {
+  require report.misses.has(miss)
+  claim report.outcomes.has(miss.outcome())
+    and miss.figure.missed() > 0
+    and report.tallies.has(miss.mistake.kind)
+
+  prove report.misses.map(each => each.outcome()).has(miss.outcome())
 }
