@@ -160,3 +160,12 @@ pub spec fn Mistake.turns(self, code: [Char], typed: [Char]) -> Bool {
 pub spec fn Mistake.is_at(self, kind: Kind, position: Int) -> Bool {
   @kind == kind and @position == position
 }
+
+// Whether two mistakes mix up the same symbols in the same way, whichever of them was meant.
+pub spec fn Mistake.confuses_same_as(self, other: Mistake) -> Bool {
+  is_same_way = @kind == other.kind
+    or (@kind is :substitution | :look_alike and other.kind is :substitution | :look_alike)
+  has_same_symbols = (@intended == other.intended and @typed == other.typed)
+    or (@intended == other.typed and @typed == other.intended)
+  @position == other.position and is_same_way and has_same_symbols
+}
