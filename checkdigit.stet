@@ -37,6 +37,7 @@ pub type ValidCodesTooRare = sampler.ValidCodesTooRare
 // `widest_gap` symbols.
 pub fn count(scheme: Machine, widest_gap: Size = 1) -> Report fails NoValidCodes {
   claim if succeeds { result.basis is :all_codes(_) }
+  claim if succeeds { result.is_complete(scheme.format, widest_gap) }
   claim if succeeds {
     every miss in result.misses {
       scheme.is_valid(miss.intended) and scheme.is_valid(miss.typed)
@@ -56,6 +57,7 @@ pub fn estimate<E>(
   sampling: Sampling = Sampling {},
 ) -> Report fails ValidCodesTooRare | E {
   claim if succeeds { result.basis is :sample(codes) and codes == sampling.codes }
+  claim if succeeds { result.is_complete(format, widest_gap) }
 
   sampler.estimate(format, is_valid, widest_gap, sampling)
 }

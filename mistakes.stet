@@ -86,45 +86,109 @@ pub fn Mistake.made_in(self, code: [Char]) -> List<Char>? {
 
 // Returns the kinds that are examined. Gaps that don't fit in a code are left out.
 internal fn kinds(format: Format, widest_gap: Size) -> List<Kind> {
+  claim every kind: Kind { result.has(kind) == kind.is_examined(format, widest_gap) }
+  claim result.all_distinct(kind => kind)
+
   var all: List<Kind> = [:substitution, :look_alike, :neighbor_swap]
-  for gap in 1..=min(widest_gap, format.length() - 2) { all.push(:gap_swap(gap)) }
+  for gap in 1..min(widest_gap, format.length() - 2) + 1 {
+    invariant every kind: Kind {
+      all.has(kind) == if kind is :gap_swap(width) { width < gap } else { kind is not :doubled }
+    }
+
+    invariant all.all_distinct(kind => kind)
+
+    all.push(:gap_swap(gap))
+  }
+
   all.push(:doubled)
   all
 }
 
-// Visits every mistake once, in groups that have the same kind, position and intended symbol.
-internal fn each_group<E>(format: Format, widest_gap: Size, visit: fn([Mistake]) fails E) fails E {
-  for kind in kinds(format, widest_gap) {
+// The mistakes that have the same kind, position and intended symbol.
+internal data Group { kind: Kind, position: Size, intended: Char }
+
+// Returns the groups that are examined, in order of kind and then of position.
+internal fn groups(format: Format, widest_gap: Size) -> List<Group> {
+  claim every group: Group {
+    result.count_of(group)
+      == if group.kind.is_examined(format, widest_gap) and group.fits(format) { 1 } else { 0 }
+  }
+
+  var all = List<Group>()
+  examined = kinds(format, widest_gap)
+  for done, kind in examined {
+    invariant every group: Group {
+      all.count_of(group)
+        == if examined[..done].has(group.kind) and group.fits(format) { 1 } else { 0 }
+    }
+
+    spec before = all
     for position in 0..format.length() - kind.span() {
-      all = starting_at(format, kind, position)
-      for group in all.chunks_by(mistake => mistake.intended) { visit(group) }
+      invariant every group: Group {
+        all.count_of(group)
+          == before.count_of(group)
+            + if group.kind == kind and group.position < position and group.fits(format) {
+              1
+            } else {
+              0
+            }
+      }
+
+      all.append(groups_at(format, kind, position))
     }
   }
+
+  all
 }
 
-// Returns each mistake of this kind that starts at this position. Those with the same intended
-// symbol are next to each other.
-fn starting_at(format: Format, kind: Kind, position: Size) -> List<Mistake> {
-  require position + kind.span() < format.length()
+fn groups_at(format: Format, kind: Kind, position: Size) -> List<Group> {
+  claim every group: Group {
+    result.count_of(group)
+      == if group.kind == kind
+          and group.position == position
+          and format.allows_at(position, group.intended) {
+            1
+          } else {
+            0
+          }
+  }
 
-  here = format.symbols_at(position)
-  there = format.symbols_at(position + kind.span())
-  candidates = if kind is :doubled { here.filter(symbol => there.has(symbol)) } else { copy here }
+  format.symbols_at(position).map(intended => Group { kind, position, intended })
+}
+
+internal fn Group.mistakes(self, format: Format) -> List<Mistake> {
+  proved require @fits(format)
+  claim every mistake: Mistake {
+    result.count_of(mistake)
+      == if mistake.group() == self and mistake.suits(format) { 1 } else { 0 }
+  }
 
   var found = List<Mistake>()
-  for intended in candidates {
-    replacements = match kind {
-      :substitution | :doubled => copy candidates
-      :look_alike => format.look_alikes_of(intended)
-      :neighbor_swap | :gap_swap(_) => copy there
+  replacements = @replacements(format)
+  for done, typed in replacements {
+    invariant every mistake: Mistake {
+      found.count_of(mistake)
+        == if mistake.group() == self and replacements[..done].has(mistake.typed) { 1 } else { 0 }
     }
 
-    for typed in replacements {
-      if typed != intended { found.push(Mistake { kind, position, intended, typed }) }
+    if typed != @intended {
+      found.push(Mistake { kind: @kind, position: @position, intended: @intended, typed })
     }
   }
 
   found
+}
+
+// Returns what may be typed in place of the intended symbol, and perhaps that symbol too.
+fn Group.replacements(self, format: Format) -> List<Char> {
+  here = format.symbols_at(@position)
+  there = format.symbols_at(@position + @kind.span())
+  match @kind {
+    :substitution => copy here
+    :look_alike => format.look_alikes_of(@intended)
+    :neighbor_swap | :gap_swap(_) => copy there
+    :doubled => if there.has(@intended) { here.filter(symbol => there.has(symbol)) } else { [] }
+  }
 }
 
 // The claims are written in terms of these definitions, which share nothing with the code.
@@ -168,4 +232,35 @@ pub spec fn Mistake.confuses_same_as(self, other: Mistake) -> Bool {
   has_same_symbols = (@intended == other.intended and @typed == other.typed)
     or (@intended == other.typed and @typed == other.intended)
   @position == other.position and is_same_way and has_same_symbols
+}
+
+// A gap is left out if it's wider than the caller asked for, or doesn't fit in a code.
+pub spec fn Kind.is_examined(self, format: Format, widest_gap: Int) -> Bool {
+  if self is :gap_swap(gap) { gap <= widest_gap and gap + 2 <= format.length() } else { true }
+}
+
+// Whether this is one of the mistakes that can be made in a format's codes.
+pub spec fn Mistake.suits(self, format: Format) -> Bool {
+  at = @position
+  format.allows_at(at, @intended) and match @kind {
+    :substitution => format.allows_at(at, @typed)
+    :look_alike => format.look_alike(@intended, @typed)
+    :neighbor_swap => format.allows_at(at + 1, @typed)
+    :gap_swap(gap) => format.allows_at(at + gap + 1, @typed)
+    :doubled => format.allows_at(at + 1, @intended)
+      and format.allows_at(at, @typed)
+      and format.allows_at(at + 1, @typed)
+  }
+}
+
+pub spec fn Mistake.is_examined(self, format: Format, widest_gap: Int) -> Bool {
+  @kind.is_examined(format, widest_gap) and @suits(format)
+}
+
+internal spec fn Mistake.group(self) -> Group {
+  Group { kind: @kind, position: @position, intended: @intended }
+}
+
+internal spec fn Group.fits(self, format: Format) -> Bool {
+  @position + @kind.span() < format.length() and format.allows_at(@position, @intended)
 }

@@ -1,8 +1,8 @@
 // Returns all that can be typed for a code by one mistake of a kind.
 fn mistypings(format: Format, kind: Kind, code: Str) -> List<Text> {
   var typed = List<Text>()
-  for position in 0..format.length() - kind.span() {
-    for mistake in starting_at(format, kind, position) {
+  for group in groups(format, format.length()).filter(group => group.kind == kind) {
+    for mistake in group.mistakes(format) {
       if mistake.made_in(code.char_list()) is some(symbols) { typed.push(Text.from_chars(symbols)) }
     }
   }

@@ -43,24 +43,34 @@ internal fn count(machine: Machine, widest_gap: Size) -> Report fails NoValidCod
   valid = counter.endings[0].get((start_state, start_state)) else fail NoValidCodes {}
 
   var report = Report.new(:all_codes(valid.count), machine.format, widest_gap)
-  mistakes.each_group(machine.format, widest_gap, group => counter.record(group, edit report))
+  groups = mistakes.groups(machine.format, widest_gap)
+  for done, group in groups {
+    invariant report.basis is :all_codes(_) and report.has_room_for(machine.format, widest_gap)
+    invariant report.covers(groups[..done], machine.format)
+    invariant has_valid_examples(machine, report)
+
+    counter.record(group.mistakes(machine.format), edit report)
+  }
+
   report
 }
 
 // Records some mistakes that have the same kind, position and intended symbol.
 fn Counter.record(self, group: [Mistake], edit report: Report) {
-  claim report.basis == old report.basis
+  claim report.adds_to(old report, group)
   claim if has_valid_examples(@machine, old report) { has_valid_examples(@machine, report) }
+
+  if group.is_empty() { return }
 
   // The codes that a mistake can be made in are those that are valid when it isn't made.
   unharmed = @lead_up(without_slip(group[0].first_change()), group[0].last_change(), _ => true)
-  for mistake in group {
-    invariant report.basis == old report.basis
+  for done, mistake in group {
+    invariant report.adds_to(old report, group[..done])
     invariant if has_valid_examples(@machine, old report) { has_valid_examples(@machine, report) }
 
-    possible = @finish(unharmed, without_slip(mistake.last_change())) else continue
-    missed = @missed(mistake)
-    caught = possible.count.checked_sub(missed?.count else Nat.zero())
+    possible = @finish(unharmed, without_slip(mistake.last_change()))
+    missed = if possible is none { none } else { @missed(mistake) }
+    caught = (possible?.count else Nat.zero()).checked_sub(missed?.count else Nat.zero())
       else panic("a mistake is only missed where it can be made")
     report.record(mistake, caught, missed)
   }

@@ -3,7 +3,7 @@ import big { Nat }
 import unicode
 import ./figures { Figure, Tally }
 import ./format { Format }
-import ./mistakes { Kind, Mistake }
+import ./mistakes { Group, Kind, Mistake }
 
 // How many valid codes the figures cover: either all that there are, or a sample.
 pub type Basis = all_codes(Nat) | sample(Size)
@@ -156,10 +156,19 @@ internal data Codes { count: Nat, example: List<Char> }
 // Starts a report in which no mistakes have been made.
 internal fn Report.new(take basis: Basis, format: Format, widest_gap: Size) -> Report {
   claim result.basis == basis and result.outcomes.size == 0 and result.misses.size == 0
+  claim result.has_room_for(format, widest_gap)
 
-  tallies = Map.of(mistakes.kinds(format, widest_gap), kind => {
-    (kind, List.filled(format.length() - kind.span(), Tally {}))
-  })
+  kinds = mistakes.kinds(format, widest_gap)
+  var tallies = Map<Kind, List<Tally>>()
+  for done, kind in kinds {
+    invariant every each: Kind { tallies.has(each) == kinds[..done].has(each) }
+    invariant every each, by_position in tallies {
+      by_position.size == format.length() - each.span()
+        and every tally in by_position { tally.caught.value() == 0 and tally.missed.value() == 0 }
+    }
+
+    tallies[kind] = List.filled(format.length() - kind.span(), Tally {})
+  }
 
   Report { basis, length: format.length(), tallies, misses: [], outcomes: proof_only([]) }
 }
@@ -173,7 +182,7 @@ internal fn Report.record(edit self, mistake: Mistake, take caught: Nat, missed:
   claim @outcomes
     == old @outcomes
       + [Outcome { mistake, caught: caught.value(), missed: missed?.count.value() else 0 }]
-  claim @basis == old @basis
+  claim @adds_to(old self, [mistake])
   claim @misses.size == old @misses.size + if missed is none { 0 } else { 1 }
   claim (old @misses).is_prefix_of(@misses)
   claim if missed is some(codes) {
@@ -321,6 +330,51 @@ pub spec fn Report.gives(self, rates: Rates) -> Bool {
       figure.caught() == caught_at(@outcomes, rates.kind, position)
         and figure.missed() == missed_at(@outcomes, rates.kind, position)
     }
+}
+
+// Whether the report has just the kinds that are examined, each at every position where it fits.
+pub spec fn Report.has_room_for(self, format: Format, widest_gap: Int) -> Bool {
+  @length == format.length() and every kind: Kind {
+    @tallies.get(kind)?.size
+      == if kind.is_examined(format, widest_gap) {
+        some(format.length() - kind.span())
+      } else {
+        none
+      }
+  }
+}
+
+// Whether two reports have the same basis, kinds and positions.
+internal spec fn Report.has_same_heading(self, other: Report) -> Bool {
+  @basis == other.basis
+    and @length == other.length
+    and every kind: Kind { @tallies.get(kind)?.size == other.tallies.get(kind)?.size }
+}
+
+pub spec fn Report.times_recorded(self, mistake: Mistake) -> Int {
+  @outcomes.count(outcome => outcome.mistake == mistake)
+}
+
+// Whether the report covers each mistake that's examined just once, and no other.
+pub spec fn Report.is_complete(self, format: Format, widest_gap: Int) -> Bool {
+  @has_room_for(format, widest_gap) and every mistake: Mistake {
+    @times_recorded(mistake) == if mistake.is_examined(format, widest_gap) { 1 } else { 0 }
+  }
+}
+
+// The same, while only some of the groups are done.
+internal spec fn Report.covers(self, groups: [Group], format: Format) -> Bool {
+  every mistake: Mistake {
+    @times_recorded(mistake)
+      == if mistake.suits(format) { groups.count_of(mistake.group()) } else { 0 }
+  }
+}
+
+// Whether this is an earlier report, with these mistakes recorded too.
+internal spec fn Report.adds_to(self, earlier: Report, added: [Mistake]) -> Bool {
+  @has_same_heading(earlier) and every mistake: Mistake {
+    @times_recorded(mistake) == earlier.times_recorded(mistake) + added.count_of(mistake)
+  }
 }
 
 pub spec fn caught_at(outcomes: [Outcome], kind: Kind, position: Int) -> Int {

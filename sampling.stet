@@ -32,16 +32,31 @@ internal fn estimate<E>(
   widest_gap: Size,
   sampling: Sampling,
 ) -> Report fails ValidCodesTooRare | E {
+  claim if succeeds {
+    result.basis == :sample(sampling.codes) and result.is_complete(format, widest_gap)
+  }
+
   var rng = random.new(sampling.seed), sample = List<List<Char>>()
   for _ in 0..sampling.codes {
     sample.push(draw_valid_code(format, is_valid, sampling.max_draws, edit rng))
   }
 
   var report = Report.new(:sample(sampling.codes), format, widest_gap)
-  mistakes.each_group(format, widest_gap, group => {
-    codes = sample.filter(code => code[group[0].position] == group[0].intended)
-    for mistake in group { try_in_each(codes, mistake, format, is_valid, edit report) }
-  })
+  groups = mistakes.groups(format, widest_gap)
+  for done, group in groups {
+    invariant report.basis == :sample(sampling.codes) and report.has_room_for(format, widest_gap)
+    invariant report.covers(groups[..done], format)
+
+    to_try = group.mistakes(format)
+    if to_try.is_empty() { continue }
+    codes = sample.filter(code => code[group.position] == group.intended)
+    spec before = report
+    for tried, mistake in to_try {
+      invariant report.adds_to(before, to_try[..tried])
+
+      try_in_each(codes, mistake, format, is_valid, edit report)
+    }
+  }
 
   report
 }
@@ -72,6 +87,8 @@ fn try_in_each<E>(
   is_valid: fn(Str) -> Bool fails E,
   edit report: Report,
 ) fails E {
+  claim if succeeds { report.adds_to(old report, [mistake]) }
+
   var caught: u64 = 0, missed: u64 = 0, example: List<Char>? = none
   for code in codes {
     typed = mistake.made_in(code) else continue
