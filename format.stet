@@ -1,6 +1,8 @@
 // What a code looks like before any check is made: its symbols, its length, and the characters that
 // people confuse.
 
+part proofs/format
+
 pub type Length = Size where it >= 1
 
 pub type FormatError =
@@ -137,3 +139,27 @@ pub spec fn Format.look_alike(self, a: Char, b: Char) -> Bool {
 }
 
 pub spec fn Format.value_of(self, symbol: Char) -> Int { @alphabet.find(symbol) else -1 }
+
+// Lists every code that the format allows, however many there are.
+pub spec fn Format.all_codes(self) -> [[Char]] { @endings(0) }
+
+// Lists every way to finish a code from a position on.
+pub spec fn Format.endings(self, position: Int) -> [[Char]] {
+  require 0 <= position <= @allowed.size
+  decreases @allowed.size - position
+
+  if position == @allowed.size { return [[]] }
+  each_before(@allowed[position], @endings(position + 1))
+}
+
+// Puts each symbol in front of each ending.
+pub spec fn each_before(symbols: [Char], endings: [[Char]]) -> [[Char]] {
+  last = symbols.last() else return []
+  each_before(symbols[..symbols.size - 1], endings) + endings.map(ending => [last] + ending)
+}
+
+pub proof fn each_code_is_listed_once(format: Format, code: [Char]) {
+  claim format.all_codes().count_of(code) == if format.allows(code) { 1 } else { 0 }
+
+  each_ending_is_listed_once(format, 0, code)
+}

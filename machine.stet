@@ -201,3 +201,7 @@ spec fn is_trace<S: Key>(
     trace[position + 1] == step(trace[position], position, format.value_of(symbol))
   }
 }
+
+pub spec fn Machine.valid_codes(self) -> [[Char]] {
+  @format.all_codes().filter(code => @passes(code))
+}
