@@ -36,7 +36,12 @@ pub type ValidCodesTooRare = sampler.ValidCodesTooRare
 // Counts every mistake in every valid code, exactly. Swaps are examined across each gap of up to
 // `widest_gap` symbols.
 pub fn count(scheme: Machine, widest_gap: Size = 1) -> Report fails NoValidCodes {
-  claim if succeeds { result.basis is :all_codes(_) }
+  spec codes = scheme.valid_codes()
+  claim fails == (codes.size == 0)
+  claim if succeeds {
+    result.basis is :all_codes(count) and count.value() == codes.size
+  }
+
   claim if succeeds { result.is_complete(scheme.format, widest_gap) }
   claim if succeeds {
     every miss in result.misses {

@@ -5,11 +5,12 @@
 // read the same symbols after it, so the beginnings and endings of codes are counted just once, for
 // each pair of states. That leaves only the few positions that a mistake spans to be followed.
 import big { Nat }
+import ./format { count_by_first_symbol, each_code_is_listed_once }
 import ./machine { Machine, State, start_state, stuck }
 import ./mistakes { Change, Mistake }
 import ./report { Codes, Report }
 
-part proofs/paired_states
+part proofs/paired_states, proofs/counts
 
 // The states of the copy that reads the intended code, and of the one that reads the typed code.
 type Pair = (State, State)
@@ -40,12 +41,14 @@ internal fn count(machine: Machine, widest_gap: Size) -> Report fails NoValidCod
   }
 
   counter = Counter { machine, beginnings: beginnings_of(machine), endings: endings_of(machine) }
+  proof valid_codes_are_endings(machine)
   valid = counter.endings[0].get((start_state, start_state)) else fail NoValidCodes {}
 
   var report = Report.new(:all_codes(valid.count), machine.format, widest_gap)
   groups = mistakes.groups(machine.format, widest_gap)
   for done, group in groups {
-    invariant report.basis is :all_codes(_) and report.has_room_for(machine.format, widest_gap)
+    invariant report.basis == :all_codes(valid.count)
+      and report.has_room_for(machine.format, widest_gap)
     invariant report.covers(groups[..done], machine.format)
     invariant has_valid_examples(machine, report)
 
@@ -193,7 +196,9 @@ fn endings_of(machine: Machine) -> List<Paths> {
   endings[length] = accepting_pairs(machine)
   for position in reverse 0..length {
     invariant endings.size == length + 1
-    invariant every at in position..length + 1 { are_endings(machine, at, endings[at]) }
+    invariant every at in position..length + 1 {
+      are_endings(machine, at, endings[at]) and counts_endings(machine, at, endings[at])
+    }
 
     endings[position] = retreat(machine, endings[position + 1], position)
   }
@@ -203,10 +208,17 @@ fn endings_of(machine: Machine) -> List<Paths> {
 
 fn accepting_pairs(machine: Machine) -> Paths {
   claim are_endings(machine, machine.format.length(), result)
+  claim counts_endings(machine, machine.format.length(), result)
 
   var paths = Paths()
-  for intended in machine.accepting {
-    for typed in machine.accepting { paths[(intended, typed)] = empty_path() }
+  states = machine.accepting.keys()
+  add_to_each(edit paths, states, states, Nat.from_u64(1), () => [])
+  prove every a: State {
+    every b: State {
+      count_at(paths, (a, b)) == shared_endings(machine, machine.format.length(), a, b)
+    }
+  } by {
+    unfold shared_endings(machine, machine.format.length(), a, b)
   }
 
   paths
@@ -262,30 +274,53 @@ fn advance(
 
 // Returns the endings that start at a position, given those that start at the next one.
 fn retreat(machine: Machine, endings: Paths, position: Size) -> Paths {
+  proved require position < machine.format.length()
   proved require are_endings(machine, position + 1, endings)
-  claim are_endings(machine, position, result)
+    and counts_endings(machine, position + 1, endings)
+  claim are_endings(machine, position, result) and counts_endings(machine, position, result)
 
   var longer = Paths()
-  for symbol in machine.format.symbols_at(position) {
+  symbols = machine.format.symbols_at(position)
+  for done, symbol in symbols {
     invariant are_endings(machine, position, longer)
+    invariant every a: State {
+      every b: State {
+        count_at(longer, (a, b)) == endings_through(machine, position, a, b, symbols[..done])
+      }
+    }
 
     moves = machine.moves_on(position, symbol) else panic("an allowed symbol has moves")
     sources = sources_of(moves)
+    spec before = longer
     for (intended, typed), codes in endings {
       invariant are_endings(machine, position, longer)
+      invariant every a: State {
+        every b: State {
+          is_done = a < moves.size and b < moves.size and not _rest.has((moves[a], moves[b]))
+          count_at(longer, (a, b))
+            == count_at(before, (a, b))
+              + if is_done { count_at(endings, (moves[a], moves[b])) } else { 0 }
+        }
+      }
 
       intended_sources = sources.get(intended) else continue
       typed_sources = sources.get(typed) else continue
-      for a in intended_sources {
-        invariant are_endings(machine, position, longer)
-
-        for b in typed_sources {
-          invariant are_endings(machine, position, longer)
-
-          add_paths(edit longer, (a, b), codes.count, () => [symbol] + codes.example)
-        }
-      }
+      add_to_each(
+        edit longer,
+        intended_sources,
+        typed_sources,
+        codes.count,
+        () => [symbol] + codes.example,
+      )
     }
+  }
+
+  prove every a: State {
+    every b: State {
+      count_at(longer, (a, b)) == shared_endings(machine, position, a, b)
+    }
+  } by {
+    shared_endings_step(machine, position, a, b)
   }
 
   longer
@@ -293,21 +328,11 @@ fn retreat(machine: Machine, endings: Paths, position: Size) -> Paths {
 
 // Returns the states that lead to each state.
 fn sources_of(moves: [State]) -> Map<State, List<State>> {
-  claim every target: State {
-    every source: State {
-      (if result.get(target) is some(list) { list.count_of(source) } else { 0 })
-        == if moves.get(source) == target { 1 } else { 0 }
-    }
-  }
+  claim are_sources(result, moves)
 
   var sources = Map<State, List<State>>()
   for done, next in moves {
-    invariant every target: State {
-      every source: State {
-        (if sources.get(target) is some(list) { list.count_of(source) } else { 0 })
-          == if source < done and moves[source] == target { 1 } else { 0 }
-      }
-    }
+    invariant are_sources(sources, moves[..done])
 
     sources.get_or_insert(next, []).push(done)
   }
@@ -315,7 +340,37 @@ fn sources_of(moves: [State]) -> Map<State, List<State>> {
   sources
 }
 
+// Adds the same paths to each pair that has one state from each list.
+fn add_to_each(
+  edit paths: Paths,
+  intended: [State],
+  typed: [State],
+  count: Nat,
+  example: fn() -> List<Char>,
+) {
+  proved require count.value() > 0 and every _, codes in paths { codes.count.value() > 0 }
+  proved require intended.all_distinct(state => state) and typed.all_distinct(state => state)
+  claim are_added(paths, old paths, intended, typed, count.value(), example)
+
+  for row, x in intended {
+    invariant are_added(paths, old paths, intended[..row], typed, count.value(), example)
+
+    spec before = paths
+    for column, y in typed {
+      invariant are_added(paths, before, [x], typed[..column], count.value(), example)
+
+      add_paths(edit paths, (x, y), count, example)
+    }
+  }
+}
+
 fn add_paths(edit paths: Paths, pair: Pair, count: Nat, example: fn() -> List<Char>) {
+  claim paths.get(pair) is some(codes)
+    and codes.count.value() == count_at(old paths, pair) + count.value()
+  claim paths[pair].example
+    == if (old paths).get(pair) is some(was) { was.example } else { example() }
+  claim every other: Pair { other == pair or paths.get(other) == (old paths).get(other) }
+
   edit codes = paths.get_or_insert_by(pair, () => Codes { count: Nat.zero(), example: example() })
   codes.count = codes.count.add(count)
 }

@@ -90,8 +90,16 @@ spec fn are_endings(machine: Machine, position: Int, paths: Paths) -> Bool {
 }
 
 spec fn are_all_endings(machine: Machine, all: [Paths]) -> Bool {
-  all.size == machine.format.length() + 1
-    and every position, paths in all { are_endings(machine, position, paths) }
+  all.size == machine.format.length() + 1 and every position, paths in all {
+    are_endings(machine, position, paths) and counts_endings(machine, position, paths)
+  }
+}
+
+spec fn are_sources(sources: Map<State, List<State>>, moves: [State]) -> Bool {
+  (every source, target in moves { sources.get(target) is some(list) and list.has(source) })
+    and every target, list in sources {
+      list.all_distinct(source => source) and every source in list { moves.get(source) == target }
+    }
 }
 
 proof fn run_joins(machine: Machine, position: Int, state: Int, a: [Char], b: [Char]) {
