@@ -43,6 +43,7 @@ pub fn count(scheme: Machine, widest_gap: Size = 1) -> Report fails NoValidCodes
   }
 
   claim if succeeds { result.is_complete(scheme.format, widest_gap) }
+  claim if succeeds { result.is_true_of(codes, code => scheme.passes(code)) }
   claim if succeeds {
     every miss in result.misses {
       scheme.is_valid(miss.intended) and scheme.is_valid(miss.typed)

@@ -264,3 +264,13 @@ internal spec fn Mistake.group(self) -> Group {
 internal spec fn Group.fits(self, format: Format) -> Bool {
   @position + @kind.span() < format.length() and format.allows_at(@position, @intended)
 }
+
+// How many of these codes the mistake can be made in.
+pub spec fn Mistake.times_made(self, codes: [[Char]]) -> Int {
+  codes.count(code => @can_be_made_in(code))
+}
+
+// How many of them it turns into a valid code.
+pub spec fn Mistake.times_missed(self, codes: [[Char]], is_valid: fn([Char]) -> Bool) -> Int {
+  codes.count(code => @can_be_made_in(code) and is_valid(@applied_to(code)))
+}

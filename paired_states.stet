@@ -36,8 +36,14 @@ pub NoValidCodes is Shown {
 }
 
 internal fn count(machine: Machine, widest_gap: Size) -> Report fails NoValidCodes {
+  spec codes = machine.valid_codes()
+  claim fails == (codes.size == 0)
   claim if succeeds {
-    result.basis is :all_codes(_) and has_valid_examples(machine, result)
+    result.basis is :all_codes(count) and count.value() == codes.size
+  }
+
+  claim if succeeds {
+    result.is_complete(machine.format, widest_gap) and is_right(machine, result)
   }
 
   counter = Counter { machine, beginnings: beginnings_of(machine), endings: endings_of(machine) }
@@ -50,7 +56,7 @@ internal fn count(machine: Machine, widest_gap: Size) -> Report fails NoValidCod
     invariant report.basis == :all_codes(valid.count)
       and report.has_room_for(machine.format, widest_gap)
     invariant report.covers(groups[..done], machine.format)
-    invariant has_valid_examples(machine, report)
+    invariant is_right(machine, report)
 
     counter.record(group.mistakes(machine.format), edit report)
   }
@@ -60,8 +66,12 @@ internal fn count(machine: Machine, widest_gap: Size) -> Report fails NoValidCod
 
 // Records some mistakes that have the same kind, position and intended symbol.
 fn Counter.record(self, group: [Mistake], edit report: Report) {
+  proved require every mistake in group {
+    mistake.group() == group[0].group() and mistake.group().fits(@machine.format)
+  }
+
   claim report.adds_to(old report, group)
-  claim if has_valid_examples(@machine, old report) { has_valid_examples(@machine, report) }
+  claim if is_right(@machine, old report) { is_right(@machine, report) }
 
   if group.is_empty() { return }
 
@@ -69,9 +79,17 @@ fn Counter.record(self, group: [Mistake], edit report: Report) {
   unharmed = @lead_up(without_slip(group[0].first_change()), group[0].last_change(), _ => true)
   for done, mistake in group {
     invariant report.adds_to(old report, group[..done])
-    invariant if has_valid_examples(@machine, old report) { has_valid_examples(@machine, report) }
+    invariant if is_right(@machine, old report) { is_right(@machine, report) }
 
+    spec no_slip = Slip {
+      first: without_slip(mistake.first_change()),
+      last: without_slip(mistake.last_change()),
+    }
+
+    proof misses_without_slip(@machine, no_slip, mistake)
+    prove no_slip.is_led_by(@machine, no_slip.last.position, unharmed)
     possible = @finish(unharmed, without_slip(mistake.last_change()))
+    prove count_of(possible) == mistake.times_made(@machine.valid_codes())
     missed = if possible is none { none } else { @missed(mistake) }
     caught = (possible?.count else Nat.zero()).checked_sub(missed?.count else Nat.zero())
       else panic("a mistake is only missed where it can be made")
@@ -84,9 +102,12 @@ fn without_slip(change: Change) -> Change { Change { ..change, typed: change.int
 // Follows every beginning through a mistake's first change and its gap, to just before its last.
 // At the end of a gap, it keeps only the pairs that are wanted.
 fn Counter.lead_up(self, first: Change, last: Change, is_wanted: fn(Pair) -> Bool) -> Paths {
+  proved require first.position <= last.position < @machine.format.length()
   claim every slip: Slip {
-    if slip.first == first and slip.last.position == last.position {
-      slip.has_beginnings(@machine, last.position, result)
+    if slip.first == first
+        and slip.last.position == last.position
+        and slip.needs_only(@machine, last.position, is_wanted) {
+      slip.is_led_by(@machine, last.position, result)
     }
   }
 
@@ -94,8 +115,10 @@ fn Counter.lead_up(self, first: Change, last: Change, is_wanted: fn(Pair) -> Boo
   var paths = advance(@machine, @beginnings[first.position], first.position, [first], _ => true)
   for position in first.position + 1..last.position {
     invariant every slip: Slip {
-      if slip.first == first and slip.last.position == last.position {
-        slip.has_beginnings(@machine, position, paths)
+      if slip.first == first
+          and slip.last.position == last.position
+          and slip.needs_only(@machine, last.position, is_wanted) {
+        slip.is_led_by(@machine, position, paths)
       }
     }
 
@@ -110,22 +133,28 @@ fn Counter.lead_up(self, first: Change, last: Change, is_wanted: fn(Pair) -> Boo
 
 // Returns the codes in which a mistake is missed.
 fn Counter.missed(self, mistake: Mistake) -> Codes? {
+  proved require mistake.group().fits(@machine.format)
+  claim count_of(result)
+    == mistake.times_missed(@machine.valid_codes(), code => @machine.passes(code))
   claim if result is some(codes) {
     codes.count.value() > 0 and is_missed_in(@machine, mistake, codes.example)
   }
 
   last = mistake.last_change()
+  spec slip = Slip { first: mistake.first_change(), last }
+  proof misses_of_mistake(@machine, slip, mistake)
+  proof if not slip.is_allowed(@machine) { misses_if_blocked(@machine, slip, 0) }
   intended_moves = try @machine.moves_on(last.position, last.intended)
   typed_moves = try @machine.moves_on(last.position, last.typed)
 
   // Most paths through a gap lead nowhere, and it's far cheaper to see that than to count them.
   endings = @endings[last.position + 1]
+  proof misses_at_last(@machine, slip, endings)
   paths = @lead_up(mistake.first_change(), last, ((intended, typed)) => {
     endings.has((intended_moves[intended], typed_moves[typed]))
   })
 
-  spec slip = Slip { first: mistake.first_change(), last }
-  prove slip.has_beginnings(@machine, last.position, paths)
+  prove slip.is_led_by(@machine, last.position, paths)
   found = @finish(paths, last)
   proof if found is some(codes) { slip_is_mistake(@machine, slip, mistake, codes.example) }
   found
@@ -134,6 +163,13 @@ fn Counter.missed(self, mistake: Mistake) -> Codes? {
 // Follows paths through a mistake's last change and on to the end. Returns the codes that both
 // copies accept.
 fn Counter.finish(self, paths: Paths, last: Change) -> Codes? {
+  proved require last.position < @machine.format.length()
+  claim every slip: Slip {
+    if slip.last == last and slip.is_led_by(@machine, last.position, paths) {
+      count_of(result) == slip.misses(@machine)
+    }
+  }
+
   claim every slip: Slip {
     if slip.last == last
         and slip.has_beginnings(@machine, last.position, paths)
@@ -142,11 +178,30 @@ fn Counter.finish(self, paths: Paths, last: Change) -> Codes? {
     }
   }
 
+  spec endings = @endings[last.position + 1]
+  prove every slip: Slip {
+    if slip.last == last {
+      slip.ends_with(@machine, endings)
+        and (slip.is_allowed(@machine) or slip.misses(@machine) == 0)
+    }
+  } by {
+    misses_at_last(@machine, slip, endings)
+    if not slip.is_allowed(@machine) { misses_if_blocked(@machine, slip, 0) }
+  }
+
   intended_moves = try @machine.moves_on(last.position, last.intended)
   typed_moves = try @machine.moves_on(last.position, last.typed)
 
   var count = Nat.zero(), example: List<Char>? = none
   for (intended, typed), before in paths {
+    invariant example is not none or count.value() == 0
+    invariant every slip: Slip {
+      if slip.last == last {
+        count.value() + slip.weight(@machine, last.position, _rest.entry_list())
+          == slip.weight(@machine, last.position, paths.entry_list())
+      }
+    }
+
     invariant every slip: Slip {
       if slip.last == last
           and slip.has_beginnings(@machine, last.position, paths)
@@ -233,16 +288,20 @@ fn advance(
   is_wanted: fn(Pair) -> Bool,
 ) -> Paths {
   claim every slip: Slip {
-    if slip.continues(machine, position, paths, ways) {
-      slip.has_beginnings(machine, position + 1, result)
+    if slip.continues(machine, position, paths, ways, is_wanted) {
+      slip.is_led_by(machine, position + 1, result)
     }
+  } by {
+    weight_step(machine, slip, position, paths.entry_list())
   }
 
   var longer = Paths()
-  for way in ways {
+  for done, way in ways {
     invariant every slip: Slip {
-      if slip.continues(machine, position, paths, ways) {
+      if slip.continues(machine, position, paths, ways, is_wanted) {
         slip.has_beginnings(machine, position + 1, longer)
+          and slip.weight(machine, position + 1, longer.entry_list())
+            == slip.weight_by_all(machine, position, paths, ways[..done])
       }
     }
 
@@ -250,22 +309,41 @@ fn advance(
     typed_moves = machine.moves_on(position, way.typed) else continue
     for (intended, typed), codes in paths {
       invariant every slip: Slip {
-        if slip.continues(machine, position, paths, ways) {
+        if slip.continues(machine, position, paths, ways, is_wanted) {
           slip.has_beginnings(machine, position + 1, longer)
+            and slip.weight(machine, position + 1, longer.entry_list())
+                + slip.weight_by(machine, position, _rest.entry_list(), way)
+              == slip.weight_by_all(machine, position, paths, ways[..done + 1])
         }
       }
 
       pair = (intended_moves[intended], typed_moves[typed])
       if not is_wanted(pair) { continue }
       prove every slip: Slip {
-        if slip.continues(machine, position, paths, ways) {
+        if slip.continues(machine, position, paths, ways, is_wanted) {
           slip.leads_to(machine, codes.example + [way.intended], pair)
         }
       } by {
         runs_join(machine, slip, 0, start_state, codes.example, [way.intended])
       }
 
+      spec before = longer
       add_paths(edit longer, pair, codes.count, () => codes.example + [way.intended])
+      prove every slip: Slip {
+        slip.weight(machine, position + 1, longer.entry_list())
+          == slip.weight(machine, position + 1, before.entry_list())
+            + codes.count.value() * slip.misses_by(machine, position, (intended, typed), way)
+      } by {
+        weight_of_added(
+          machine,
+          slip,
+          position + 1,
+          longer.entry_list(),
+          before.entry_list(),
+          pair,
+          codes.count.value(),
+        )
+      }
     }
   }
 
@@ -370,6 +448,7 @@ fn add_paths(edit paths: Paths, pair: Pair, count: Nat, example: fn() -> List<Ch
   claim paths[pair].example
     == if (old paths).get(pair) is some(was) { was.example } else { example() }
   claim every other: Pair { other == pair or paths.get(other) == (old paths).get(other) }
+  claim is_added(paths.entry_list(), (old paths).entry_list(), pair, count.value())
 
   edit codes = paths.get_or_insert_by(pair, () => Codes { count: Nat.zero(), example: example() })
   codes.count = codes.count.add(count)

@@ -377,6 +377,14 @@ internal spec fn Report.adds_to(self, earlier: Report, added: [Mistake]) -> Bool
   }
 }
 
+// Whether each outcome is what comes of making its mistake in each of these codes.
+pub spec fn Report.is_true_of(self, codes: [[Char]], is_valid: fn([Char]) -> Bool) -> Bool {
+  every outcome in @outcomes {
+    outcome.missed == outcome.mistake.times_missed(codes, is_valid)
+      and outcome.caught + outcome.missed == outcome.mistake.times_made(codes)
+  }
+}
+
 pub spec fn caught_at(outcomes: [Outcome], kind: Kind, position: Int) -> Int {
   outcomes.sum(outcome => if outcome.mistake.is_at(kind, position) { outcome.caught } else { 0 })
 }

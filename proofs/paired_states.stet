@@ -41,10 +41,11 @@ spec fn is_missed_in(machine: Machine, mistake: Mistake, code: [Char]) -> Bool {
   machine.passes(code) and mistake.can_be_made_in(code) and machine.passes(mistake.applied_to(code))
 }
 
-spec fn has_valid_examples(machine: Machine, report: Report) -> Bool {
-  every miss in report.misses {
-    machine.passes(miss.intended.char_list()) and machine.passes(miss.typed.char_list())
-  }
+spec fn is_right(machine: Machine, report: Report) -> Bool {
+  report.is_true_of(machine.valid_codes(), code => machine.passes(code))
+    and every miss in report.misses {
+      machine.passes(miss.intended.char_list()) and machine.passes(miss.typed.char_list())
+    }
 }
 
 spec fn Slip.has_beginnings(self, machine: Machine, position: Int, paths: Paths) -> Bool {
@@ -55,23 +56,30 @@ spec fn Slip.has_beginnings(self, machine: Machine, position: Int, paths: Paths)
   }
 }
 
-// Whether these beginnings are right, and these are ways that the slip lets them go on.
+spec fn Slip.is_led_by(self, machine: Machine, position: Int, paths: Paths) -> Bool {
+  @has_beginnings(machine, position, paths)
+    and @weight(machine, position, paths.entry_list()) == @misses(machine)
+}
+
+// Whether these beginnings are right, and can go on in these ways with no miss being dropped.
 spec fn Slip.continues(
   self,
   machine: Machine,
-  position: Int,
+  position: Size,
   paths: Paths,
   ways: [Change],
+  is_wanted: fn(Pair) -> Bool,
 ) -> Bool {
-  @has_beginnings(machine, position, paths) and every way in ways {
-    if @change_at(position) is some(change) { way == change } else { way.typed == way.intended }
-  }
+  position < machine.format.length()
+    and @is_led_by(machine, position, paths)
+    and ways == @ways(machine, position)
+    and @needs_only(machine, position + 1, is_wanted)
 }
 
 // Whether these beginnings are right for every slip that's still to come.
 spec fn are_beginnings(machine: Machine, position: Int, paths: Paths) -> Bool {
   every slip: Slip {
-    if position <= slip.first.position { slip.has_beginnings(machine, position, paths) }
+    if position <= slip.first.position { slip.is_led_by(machine, position, paths) }
   }
 }
 
@@ -165,7 +173,11 @@ proof fn reads_typed(
 ) {
   require slip.last.position < code.size, typed.size == code.size, 0 <= position <= code.size
   require every at, symbol in code {
-    typed[at] == if slip.change_at(at) is some(change) { change.typed } else { symbol }
+    if slip.change_at(at) is some(change) {
+      symbol != change.intended or typed[at] == change.typed
+    } else {
+      typed[at] == symbol
+    }
   }
 
   decreases code.size - position
