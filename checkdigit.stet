@@ -64,6 +64,18 @@ pub fn estimate<E>(
 ) -> Report fails ValidCodesTooRare | E {
   claim if succeeds { result.basis is :sample(codes) and codes == sampling.codes }
   claim if succeeds { result.is_complete(format, widest_gap) }
+  claim if succeeds {
+    any sample: List<List<Char>> {
+      sample.size == sampling.codes and sampler.is_from(result, sample, format, is_valid)
+    }
+  }
+
+  claim if succeeds {
+    every miss in result.misses {
+      sampler.is_accepted(format, is_valid, miss.intended.char_list())
+        and sampler.is_accepted(format, is_valid, miss.typed.char_list())
+    }
+  }
 
   sampler.estimate(format, is_valid, widest_gap, sampling)
 }

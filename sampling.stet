@@ -33,11 +33,19 @@ internal fn estimate<E>(
   sampling: Sampling,
 ) -> Report fails ValidCodesTooRare | E {
   claim if succeeds {
+    any sample: List<List<Char>> {
+      sample.size == sampling.codes and is_from(result, sample, format, is_valid)
+    }
+  }
+
+  claim if succeeds {
     result.basis == :sample(sampling.codes) and result.is_complete(format, widest_gap)
   }
 
   var rng = random.new(sampling.seed), sample = List<List<Char>>()
-  for _ in 0..sampling.codes {
+  for drawn in 0..sampling.codes {
+    invariant sample.size == drawn and every code in sample { is_accepted(format, is_valid, code) }
+
     sample.push(draw_valid_code(format, is_valid, sampling.max_draws, edit rng))
   }
 
@@ -46,6 +54,7 @@ internal fn estimate<E>(
   for done, group in groups {
     invariant report.basis == :sample(sampling.codes) and report.has_room_for(format, widest_gap)
     invariant report.covers(groups[..done], format)
+    invariant is_from(report, sample, format, is_valid)
 
     to_try = group.mistakes(format)
     if to_try.is_empty() { continue }
@@ -53,8 +62,13 @@ internal fn estimate<E>(
     spec before = report
     for tried, mistake in to_try {
       invariant report.adds_to(before, to_try[..tried])
+      invariant is_from(report, sample, format, is_valid)
 
-      try_in_each(codes, mistake, format, is_valid, edit report)
+      prove mistake.times_made(codes) == mistake.times_made(sample)
+      prove mistake.times_missed(codes, code => is_accepted(format, is_valid, code))
+        == mistake.times_missed(sample, code => is_accepted(format, is_valid, code))
+      (caught, missed) = try_in_each(codes, mistake, format, is_valid)
+      report.record(mistake, caught, missed)
     }
   }
 
@@ -69,6 +83,8 @@ fn draw_valid_code<E>(
   max_draws: Count,
   edit rng: random.Rng,
 ) -> List<Char> fails ValidCodesTooRare | E {
+  claim if succeeds { is_accepted(format, is_valid, result) }
+
   for _ in 0..max_draws {
     code = List.filled_by(format.length(), position => {
       rng.choice(format.symbols_at(position)) else panic("each position allows a symbol")
@@ -80,17 +96,36 @@ fn draw_valid_code<E>(
   fail ValidCodesTooRare { max_draws }
 }
 
+// Returns how many of these codes the mistake is caught in, and those that it's missed in.
 fn try_in_each<E>(
   codes: [List<Char>],
   mistake: Mistake,
   format: Format,
   is_valid: fn(Str) -> Bool fails E,
-  edit report: Report,
-) fails E {
-  claim if succeeds { report.adds_to(old report, [mistake]) }
+) -> (Nat, Codes?) fails E {
+  spec times_missed = mistake.times_missed(codes, code => is_accepted(format, is_valid, code))
+  claim if succeeds { result.0.value() + times_missed == mistake.times_made(codes) }
+  claim if succeeds {
+    if result.1 is some(found) {
+      found.count.value() == times_missed
+        and times_missed > 0
+        and is_example(found.example, codes, mistake, format, is_valid)
+    } else {
+      times_missed == 0
+    }
+  }
 
   var caught: u64 = 0, missed: u64 = 0, example: List<Char>? = none
-  for code in codes {
+  for done, code in codes {
+    invariant missed
+      == mistake.times_missed(codes[..done], each => is_accepted(format, is_valid, each))
+    invariant caught + missed == mistake.times_made(codes[..done])
+    invariant if example is some(found) {
+      missed > 0 and is_example(found, codes, mistake, format, is_valid)
+    } else {
+      missed == 0
+    }
+
     typed = mistake.made_in(code) else continue
     if format.fits(typed) and is_valid(Text.from_chars(typed)) {
       missed += 1
@@ -101,5 +136,41 @@ fn try_in_each<E>(
   }
 
   missed_in = example.map(code => Codes { count: Nat.from_u64(missed), example: code })
-  report.record(mistake, Nat.from_u64(caught), missed_in)
+  (Nat.from_u64(caught), missed_in)
+}
+
+// Whether a code fits the format, and the caller's function says that it's valid.
+pub spec fn is_accepted<E>(
+  format: Format,
+  is_valid: fn(Str) -> Bool fails E,
+  code: [Char],
+) -> Bool {
+  format.allows(code) and is_valid(Text.from_chars(code)) returns true
+}
+
+// Whether a report is what comes of making each of its mistakes in each of these valid codes.
+pub spec fn is_from<E>(
+  report: Report,
+  sample: [[Char]],
+  format: Format,
+  is_valid: fn(Str) -> Bool fails E,
+) -> Bool {
+  (every code in sample { is_accepted(format, is_valid, code) })
+    and report.is_true_of(sample, code => is_accepted(format, is_valid, code))
+    and every miss in report.misses {
+      sample.has(miss.intended.char_list())
+        and is_accepted(format, is_valid, miss.typed.char_list())
+    }
+}
+
+spec fn is_example<E>(
+  code: [Char],
+  codes: [[Char]],
+  mistake: Mistake,
+  format: Format,
+  is_valid: fn(Str) -> Bool fails E,
+) -> Bool {
+  codes.has(code)
+    and mistake.can_be_made_in(code)
+    and is_accepted(format, is_valid, mistake.applied_to(code))
 }
