@@ -72,8 +72,10 @@ pub fn estimate<E>(
 
   claim if succeeds {
     every miss in result.misses {
-      sampler.is_accepted(format, is_valid, miss.intended.char_list())
-        and sampler.is_accepted(format, is_valid, miss.typed.char_list())
+      format.allows(miss.intended.char_list())
+        and format.allows(miss.typed.char_list())
+        and is_valid(miss.intended) returns true
+        and is_valid(miss.typed) returns true
     }
   }
 

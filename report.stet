@@ -189,6 +189,8 @@ internal fn Report.record(edit self, mistake: Mistake, take caught: Nat, missed:
     @misses.last() is some(miss)
       and miss.mistake == mistake
       and miss.intended.char_list() == codes.example
+      and miss.intended == Text.from_chars(codes.example)
+      and miss.typed == Text.from_chars(mistake.applied_to(codes.example))
   }
 
   tally = Tally { caught, missed: missed?.count else Nat.zero() }

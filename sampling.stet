@@ -4,7 +4,7 @@
 import big { Nat }
 import random
 import ./format { Format }
-import ./mistakes { Mistake }
+import ./mistakes { Group, Mistake }
 import ./report { Codes, Report }
 
 pub type Count = Size where it >= 1
@@ -59,14 +59,15 @@ internal fn estimate<E>(
     to_try = group.mistakes(format)
     if to_try.is_empty() { continue }
     codes = sample.filter(code => code[group.position] == group.intended)
+    prove codes == in_group(sample, group)
     spec before = report
     for tried, mistake in to_try {
       invariant report.adds_to(before, to_try[..tried])
       invariant is_from(report, sample, format, is_valid)
 
-      prove mistake.times_made(codes) == mistake.times_made(sample)
-      prove mistake.times_missed(codes, code => is_accepted(format, is_valid, code))
-        == mistake.times_missed(sample, code => is_accepted(format, is_valid, code))
+      prove mistake.group() == group
+      prove codes == in_group(sample, mistake.group())
+      proof group_has_all(mistake, sample, format, is_valid)
       (caught, missed) = try_in_each(codes, mistake, format, is_valid)
       report.record(mistake, caught, missed)
     }
@@ -103,13 +104,20 @@ fn try_in_each<E>(
   format: Format,
   is_valid: fn(Str) -> Bool fails E,
 ) -> (Nat, Codes?) fails E {
-  spec times_missed = mistake.times_missed(codes, code => is_accepted(format, is_valid, code))
+  spec times_missed = times_accepted(mistake, codes, format, is_valid)
+
+  // This doesn't call `is_valid`, so it holds even for a validator that has effects.
+  claim if succeeds {
+    if result.1 is some(found) {
+      found.count.value() > 0 and codes.has(found.example) and mistake.can_be_made_in(found.example)
+    }
+  }
+
   claim if succeeds { result.0.value() + times_missed == mistake.times_made(codes) }
   claim if succeeds {
     if result.1 is some(found) {
       found.count.value() == times_missed
-        and times_missed > 0
-        and is_example(found.example, codes, mistake, format, is_valid)
+        and is_accepted(format, is_valid, mistake.applied_to(found.example))
     } else {
       times_missed == 0
     }
@@ -117,14 +125,15 @@ fn try_in_each<E>(
 
   var caught: u64 = 0, missed: u64 = 0, example: List<Char>? = none
   for done, code in codes {
-    invariant missed
-      == mistake.times_missed(codes[..done], each => is_accepted(format, is_valid, each))
     invariant caught + missed == mistake.times_made(codes[..done])
     invariant if example is some(found) {
-      missed > 0 and is_example(found, codes, mistake, format, is_valid)
+      missed > 0 and codes.has(found) and mistake.can_be_made_in(found)
     } else {
       missed == 0
     }
+
+    invariant missed == times_accepted(mistake, codes[..done], format, is_valid)
+    invariant if example is some(found) { is_accepted(format, is_valid, mistake.applied_to(found)) }
 
     typed = mistake.made_in(code) else continue
     if format.fits(typed) and is_valid(Text.from_chars(typed)) {
@@ -148,6 +157,18 @@ pub spec fn is_accepted<E>(
   format.allows(code) and is_valid(Text.from_chars(code)) returns true
 }
 
+// How many of these codes a mistake turns into one that's accepted.
+pub spec fn times_accepted<E>(
+  mistake: Mistake,
+  codes: [[Char]],
+  format: Format,
+  is_valid: fn(Str) -> Bool fails E,
+) -> Int {
+  codes.count(
+    code => mistake.can_be_made_in(code) and is_accepted(format, is_valid, mistake.applied_to(code))
+  )
+}
+
 // Whether a report is what comes of making each of its mistakes in each of these valid codes.
 pub spec fn is_from<E>(
   report: Report,
@@ -156,21 +177,35 @@ pub spec fn is_from<E>(
   is_valid: fn(Str) -> Bool fails E,
 ) -> Bool {
   (every code in sample { is_accepted(format, is_valid, code) })
-    and report.is_true_of(sample, code => is_accepted(format, is_valid, code))
+    and (every outcome in report.outcomes {
+      outcome.missed == times_accepted(outcome.mistake, sample, format, is_valid)
+        and outcome.caught + outcome.missed == outcome.mistake.times_made(sample)
+    })
     and every miss in report.misses {
       sample.has(miss.intended.char_list())
-        and is_accepted(format, is_valid, miss.typed.char_list())
+        and format.allows(miss.typed.char_list())
+        and is_valid(miss.intended) returns true
+        and is_valid(miss.typed) returns true
     }
 }
 
-spec fn is_example<E>(
-  code: [Char],
-  codes: [[Char]],
+spec fn in_group(codes: [[Char]], group: Group) -> [[Char]] {
+  codes.filter(code => group.position < code.size and code[group.position] == group.intended)
+}
+
+// A mistake can only be made in the codes that have its group's symbol.
+proof fn group_has_all<E>(
   mistake: Mistake,
+  codes: [[Char]],
   format: Format,
   is_valid: fn(Str) -> Bool fails E,
-) -> Bool {
-  codes.has(code)
-    and mistake.can_be_made_in(code)
-    and is_accepted(format, is_valid, mistake.applied_to(code))
+) {
+  spec fewer = in_group(codes, mistake.group())
+  claim mistake.times_made(fewer) == mistake.times_made(codes)
+  claim times_accepted(mistake, fewer, format, is_valid)
+    == times_accepted(mistake, codes, format, is_valid)
+
+  if codes.size > 0 {
+    group_has_all(mistake, codes[..codes.size - 1], format, is_valid)
+  }
 }
