@@ -38,6 +38,19 @@ pub type Format {
 // needn't be in the alphabet.
 pub fn Format.new(alphabet: Str, length: Int, look_alikes: [Text] = []) -> Format
     fails FormatError {
+  claim if succeeds {
+    result.alphabet == alphabet.char_list() and result.length() == length
+  }
+
+  claim if succeeds {
+    every position in 0..length { result.symbols_at(position) == result.alphabet }
+  }
+
+  claim if succeeds {
+    result.look_alikes.size == look_alikes.size
+      and every at, group in look_alikes { result.look_alikes[at] == group.char_list() }
+  }
+
   symbols = distinct_symbols(alphabet)
   positions = Length.of(length) else fail FormatError.bad_length(length)
   Format {
@@ -50,6 +63,19 @@ pub fn Format.new(alphabet: Str, length: Int, look_alikes: [Text] = []) -> Forma
 // Returns this format with just `symbols` allowed at the positions from `first` to `last`, both
 // included. Positions count from 0, and symbols keep their values.
 pub fn Format.allowing(take self, symbols: Str, first: Int, last: Int) -> Format fails FormatError {
+  claim if succeeds {
+    result.alphabet == @alphabet
+      and result.look_alikes == @look_alikes
+      and result.length() == @length()
+  }
+
+  claim if succeeds {
+    every position in 0..@length() {
+      result.symbols_at(position)
+        == if first <= position <= last { symbols.char_list() } else { @symbols_at(position) }
+    }
+  }
+
   if not (0 <= first <= last < @length()) { fail FormatError.bad_positions(first, last) }
   allowed = distinct_symbols(symbols)
   if allowed.first_where(symbol => not @alphabet.has(symbol)) is some(unknown) {
@@ -112,7 +138,9 @@ pub fn Format.look_alikes_of(self, symbol: Char) -> List<Char> {
 }
 
 fn distinct_symbols(text: Str) -> List<Char> fails FormatError {
-  claim if succeeds { result.all_distinct(symbol => symbol) }
+  claim if succeeds {
+    result == text.char_list() and result.all_distinct(symbol => symbol)
+  }
 
   if text.is_empty() { fail :no_symbols }
   var seen = Set<Char>()

@@ -205,3 +205,11 @@ spec fn is_trace<S: Key>(
 pub spec fn Machine.valid_codes(self) -> [[Char]] {
   @format.all_codes().filter(code => @passes(code))
 }
+
+// A machine has no move for a symbol that its position doesn't allow.
+pub proof fn valid_code_fits(machine: Machine, code: [Char]) {
+  require machine.passes(code)
+  claim machine.format.allows(code)
+
+  run_fits(machine, code, 0, start_state)
+}

@@ -1,6 +1,43 @@
+// Rules that span several calls, and the closures that the generic functions are proved with.
+import ./checkdigit { Format, Machine, Mistake, Report, Sampling }
+import ./format { each_code_is_listed_once }
+import ./machine { valid_code_fits }
+import ./report as reports { missed_is_listed }
+
+// The harm to rule out: a mistake turns one valid code into another, and the report doesn't say so.
+// This doesn't rely on the definitions of which mistakes are examined, or of the list of codes.
+pub proof fn no_miss_is_overlooked(
+  scheme: Machine,
+  widest_gap: Size,
+  mistake: Mistake,
+  code: [Char],
+  typed: [Char],
+) {
+  require scheme.passes(code), scheme.passes(typed), mistake.turns(code, typed)
+  require if mistake.kind is :gap_swap(gap) { gap <= widest_gap }
+  require if mistake.kind is :look_alike {
+    scheme.format.look_alike(mistake.intended, mistake.typed)
+  }
+
+  claim if checkdigit.count(scheme, widest_gap) returns report {
+    any miss in report.misses { miss.mistake == mistake }
+  }
+
+  valid_code_fits(scheme, code)
+  valid_code_fits(scheme, typed)
+  each_code_is_listed_once(scheme.format, code)
+  prove mistake.is_examined(scheme.format, widest_gap)
+  prove scheme.valid_codes().has(code)
+  prove mistake.times_missed(scheme.valid_codes(), each => scheme.passes(each)) > 0
+  if checkdigit.count(scheme, widest_gap) returns report {
+    prove report.times_recorded(mistake) == 1
+    prove any outcome in report.outcomes { outcome.mistake == mistake and outcome.missed > 0 }
+    missed_is_listed(report, mistake)
+  }
+}
+
 // A function that takes a closure is only proved for those that this package passes it. So each
-// function here passes one that can answer in any way at all.
-import ./checkdigit { Format, Machine, Report, Sampling }
+// function below passes one that can answer in any way at all.
 
 pub data NoAnswer {}
 

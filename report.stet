@@ -440,3 +440,10 @@ proof fn miss_is_recorded(report: Report, miss: Miss) {
 
   prove report.misses.map(each => each.outcome()).has(miss.outcome())
 }
+
+internal proof fn missed_is_listed(report: Report, mistake: Mistake) {
+  require any outcome in report.outcomes { outcome.mistake == mistake and outcome.missed > 0 }
+  claim any miss in report.misses { miss.mistake == mistake }
+
+  prove any outcome in report.misses.map(miss => miss.outcome()) { outcome.mistake == mistake }
+}

@@ -59,3 +59,13 @@ proof fn follows_trace<S: Key>(
     follows_trace(machine, layers, code, trace, position + 1, next)
   }
 }
+
+proof fn run_fits(machine: Machine, code: [Char], position: Int, state: Int) {
+  require 0 <= position <= code.size, machine.run(position, state, code[position..]) != stuck
+  decreases code.size - position
+  claim every at in position..code.size { machine.format.allows_at(at, code[at]) }
+
+  if position < code.size {
+    run_fits(machine, code, position + 1, machine.next(position, state, code[position]))
+  }
+}
