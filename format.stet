@@ -114,18 +114,12 @@ pub fn Format.look_alikes_of(self, symbol: Char) -> List<Char> {
   claim result.all_distinct(other => other)
 
   var others = List<Char>()
-  for done, group in @look_alikes {
+  for group in @look_alikes {
     invariant others.all_distinct(other => other)
-    invariant every other: Char {
-      others.has(other)
-        == (other != symbol
-          and any earlier in @look_alikes[..done] { earlier.has(symbol) and earlier.has(other) })
-    }
 
     if not group.has(symbol) { continue }
     spec before = others
     for at, other in group {
-      invariant others.all_distinct(each => each)
       invariant every each: Char {
         others.has(each) == (before.has(each) or (each != symbol and group[..at].has(each)))
       }

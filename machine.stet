@@ -145,6 +145,8 @@ internal fn Machine.accepts(self, code: [Char]) -> Bool {
   var state = start_state
   for position, symbol in code {
     invariant state < @state_counts[position]
+
+    // Reading the rest from here ends where reading the whole code does.
     invariant @run(position, state, code[position..]) == @run(0, start_state, code)
 
     next = @moves_on(position, symbol) else return false

@@ -77,8 +77,7 @@ fn Counter.record(self, group: [Mistake], edit report: Report) {
 
   // The codes that a mistake can be made in are those that are valid when it isn't made.
   unharmed = @lead_up(without_slip(group[0].first_change()), group[0].last_change(), _ => true)
-  for done, mistake in group {
-    invariant report.adds_to(old report, group[..done])
+  for mistake in group {
     invariant if is_right(@machine, old report) { is_right(@machine, report) }
 
     spec no_slip = Slip {
@@ -87,7 +86,6 @@ fn Counter.record(self, group: [Mistake], edit report: Report) {
     }
 
     proof misses_without_slip(@machine, no_slip, mistake)
-    prove no_slip.is_led_by(@machine, no_slip.last.position, unharmed)
     possible = @finish(unharmed, without_slip(mistake.last_change()))
     prove count_of(possible) == mistake.times_made(@machine.valid_codes())
     missed = if possible is none { none } else { @missed(mistake) }
@@ -250,7 +248,6 @@ fn endings_of(machine: Machine) -> List<Paths> {
   var endings = List.filled(length + 1, Paths())
   endings[length] = accepting_pairs(machine)
   for position in reverse 0..length {
-    invariant endings.size == length + 1
     invariant every at in position..length + 1 {
       are_endings(machine, at, endings[at]) and counts_endings(machine, at, endings[at])
     }

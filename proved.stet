@@ -2,7 +2,6 @@
 import ./checkdigit { Format, Machine, Mistake, Report, Sampling }
 import ./format { each_code_is_listed_once }
 import ./machine { valid_code_fits }
-import ./report as reports { missed_is_listed }
 
 // The harm to rule out: a mistake turns one valid code into another, and the report doesn't say so.
 // This doesn't rely on the definitions of which mistakes are examined, or of the list of codes.
@@ -27,12 +26,9 @@ pub proof fn no_miss_is_overlooked(
   valid_code_fits(scheme, typed)
   each_code_is_listed_once(scheme.format, code)
   prove mistake.is_examined(scheme.format, widest_gap)
-  prove scheme.valid_codes().has(code)
   prove mistake.times_missed(scheme.valid_codes(), each => scheme.passes(each)) > 0
   if checkdigit.count(scheme, widest_gap) returns report {
-    prove report.times_recorded(mistake) == 1
     prove any outcome in report.outcomes { outcome.mistake == mistake and outcome.missed > 0 }
-    missed_is_listed(report, mistake)
   }
 }
 

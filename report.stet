@@ -129,9 +129,7 @@ fn row(take heading: Text, figures: [Figure?]) -> List<Text> {
   claim shows(result, figures)
 
   var cells: List<Text> = [heading]
-  for done, figure in figures {
-    invariant shows(cells, figures[..done])
-
+  for figure in figures {
     cells.push(if figure is some(rate) { rate.text() } else { "" })
   }
 
@@ -232,9 +230,6 @@ pub fn Report.rates_of(self, kind: Kind) -> Rates? {
   claim if result is some(rates) { rates.kind == kind and @gives(rates) }
   claim every miss in @misses {
     if miss.mistake.kind == kind { result is some(rates) and rates.admits(miss) }
-  } by {
-    miss_is_recorded(self, miss)
-    if result is some(rates) { miss_is_admitted(self, rates, miss) }
   }
 
   labeled_rates(@basis, kind, try @tallies.get(kind))
@@ -437,13 +432,4 @@ proof fn miss_is_recorded(report: Report, miss: Miss) {
   claim report.outcomes.has(miss.outcome())
     and miss.figure.missed() > 0
     and report.tallies.has(miss.mistake.kind)
-
-  prove report.misses.map(each => each.outcome()).has(miss.outcome())
-}
-
-internal proof fn missed_is_listed(report: Report, mistake: Mistake) {
-  require any outcome in report.outcomes { outcome.mistake == mistake and outcome.missed > 0 }
-  claim any miss in report.misses { miss.mistake == mistake }
-
-  prove any outcome in report.misses.map(miss => miss.outcome()) { outcome.mistake == mistake }
 }

@@ -54,6 +54,8 @@ internal fn estimate<E>(
   for done, group in groups {
     invariant report.basis == :sample(sampling.codes) and report.has_room_for(format, widest_gap)
     invariant report.covers(groups[..done], format)
+
+    // All that's recorded so far is true of the sample.
     invariant is_from(report, sample, format, is_valid)
 
     to_try = group.mistakes(format)

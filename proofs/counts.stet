@@ -94,13 +94,10 @@ proof fn shared_endings_after(machine: Machine, position: Int, a: Int, b: Int, s
   claim endings.count(ending => both_accept(machine, position, a, b, [symbol] + ending))
     == shared_endings(machine, position + 1, x, y)
 
-  prove every ending in endings { ([symbol] + ending)[1..] == ending }
   prove every ending in endings {
     both_accept(machine, position, a, b, [symbol] + ending)
       == both_accept(machine, position + 1, x, y, ending)
   }
-
-  unfold shared_endings(machine, position + 1, x, y)
 }
 
 proof fn valid_codes_are_endings(machine: Machine) {
@@ -109,8 +106,6 @@ proof fn valid_codes_are_endings(machine: Machine) {
   prove every code in machine.format.all_codes() { code.size == machine.format.length() } by {
     each_code_is_listed_once(machine.format, code)
   }
-
-  unfold shared_endings(machine, 0, start_state, start_state)
 }
 
 // How many endings make a code that the slip is missed in, after a beginning that leads to a and b.
@@ -211,13 +206,10 @@ proof fn misses_after(machine: Machine, slip: Slip, position: Int, a: Int, b: In
   claim endings.count(ending => slip.is_missed_from(machine, position, a, b, [symbol] + ending))
     == slip.misses_from(machine, position + 1, x, y)
 
-  prove every ending in endings { ([symbol] + ending)[1..] == ending }
   prove every ending in endings {
     slip.is_missed_from(machine, position, a, b, [symbol] + ending)
       == slip.is_missed_from(machine, position + 1, x, y, ending)
   }
-
-  unfold slip.misses_from(machine, position + 1, x, y)
 }
 
 proof fn sum_of_one(symbols: [Char], only: Char, amount: fn(Char) -> Int) {
@@ -354,9 +346,6 @@ proof fn weight_of_added(
 proof fn misses_past_slip(machine: Machine, slip: Slip, a: Int, b: Int) {
   spec position = slip.last.position + 1
   claim slip.misses_from(machine, position, a, b) == shared_endings(machine, position, a, b)
-
-  unfold slip.misses_from(machine, position, a, b)
-  unfold shared_endings(machine, position, a, b)
 }
 
 // Whether these are the endings that the slip is missed with, once its last change is made.

@@ -27,11 +27,7 @@ proof fn count_of_prefixed(symbol: Char, endings: [[Char]], code: [Char]) {
   claim endings.map(ending => [symbol] + ending).count_of(code)
     == if code.size > 0 and code[0] == symbol { endings.count_of(code[1..]) } else { 0 }
 
-  if endings.size > 0 {
-    last = endings[endings.size - 1]
-    prove ([symbol] + last == code) == (code.size > 0 and code[0] == symbol and code[1..] == last)
-    count_of_prefixed(symbol, endings[..endings.size - 1], code)
-  }
+  if endings.size > 0 { count_of_prefixed(symbol, endings[..endings.size - 1], code) }
 }
 
 proof fn count_of_each_before(symbols: [Char], endings: [[Char]], code: [Char]) {
@@ -60,8 +56,6 @@ proof fn each_ending_is_listed_once(format: Format, position: Int, ending: [Char
     count_of_each_before(format.allowed[position], format.endings(position + 1), ending)
     if ending.size > 0 {
       each_ending_is_listed_once(format, position + 1, ending[1..])
-      prove format.allows_from(position, ending)
-        == (format.allows_at(position, ending[0]) and format.allows_from(position + 1, ending[1..]))
     }
   }
 }

@@ -110,25 +110,13 @@ spec fn are_sources(sources: Map<State, List<State>>, moves: [State]) -> Bool {
     }
 }
 
-proof fn run_joins(machine: Machine, position: Int, state: Int, a: [Char], b: [Char]) {
-  claim machine.run(position, state, a + b)
-    == machine.run(position + a.size, machine.run(position, state, a), b)
-
-  if a.size > 0 {
-    prove (a + b)[1..] == a[1..] + b
-    run_joins(machine, position + 1, machine.next(position, state, a[0]), a[1..], b)
-  }
-}
-
 proof fn runs_join(machine: Machine, slip: Slip, position: Int, state: Int, a: [Char], b: [Char]) {
   claim machine.run(position, state, a + b)
     == machine.run(position + a.size, machine.run(position, state, a), b)
   claim slip.run(machine, position, state, a + b)
     == slip.run(machine, position + a.size, slip.run(machine, position, state, a), b)
 
-  run_joins(machine, position, state, a, b)
   if a.size > 0 {
-    prove (a + b)[1..] == a[1..] + b
     runs_join(machine, slip, position + 1, slip.next(machine, position, state, a[0]), a[1..], b)
   }
 }
@@ -148,8 +136,6 @@ proof fn parts_join(machine: Machine, slip: Slip, pair: Pair, before: [Char], af
 
   claim slip.is_missed_in(machine, before + [last.intended] + after)
 
-  prove before + [last.intended] + after == before + ([last.intended] + after)
-  prove ([last.intended] + after)[1..] == after
   runs_join(machine, slip, 0, start_state, before, [last.intended] + after)
 }
 
@@ -210,7 +196,5 @@ proof fn slip_is_mistake(machine: Machine, slip: Slip, mistake: Mistake, code: [
       .with_item_at(slip.first.position, slip.first.typed)
       .with_item_at(slip.last.position, slip.last.typed)
     reads_typed(machine, slip, code, typed, 0, start_state)
-    prove slip.fits_from(0, code) == mistake.can_be_made_in(code)
-    prove if mistake.can_be_made_in(code) { typed == mistake.applied_to(code) }
   }
 }
