@@ -10,8 +10,6 @@ import ./paired_states
 import ./report
 import ./sampling as sampler
 
-pub type Outcome = report.Outcome
-
 pub type Format = formats.Format
 pub type FormatError = formats.FormatError
 pub type Machine = machine.Machine
@@ -26,6 +24,7 @@ pub type Report = report.Report
 pub type Basis = report.Basis
 pub type Rates = report.Rates
 pub type Miss = report.Miss
+pub type Outcome = report.Outcome  // This is only for claims.
 
 pub type NoValidCodes = paired_states.NoValidCodes
 
@@ -42,6 +41,7 @@ pub fn count(scheme: Machine, widest_gap: Size = 1) -> Report fails NoValidCodes
     result.basis is :all_codes(count) and count.value() == codes.size
   }
 
+  // Each mistake is counted once, with what trying it in every valid code would give.
   claim if succeeds { result.is_complete(scheme.format, widest_gap) }
   claim if succeeds { result.is_true_of(codes, code => scheme.passes(code)) }
   claim if succeeds {
@@ -64,6 +64,8 @@ pub fn estimate<E>(
 ) -> Report fails ValidCodesTooRare | E {
   claim if succeeds { result.basis is :sample(codes) and codes == sampling.codes }
   claim if succeeds { result.is_complete(format, widest_gap) }
+
+  // The figures are what trying each mistake gives, in that many valid codes.
   claim if succeeds {
     any sample: List<List<Char>> {
       sample.size == sampling.codes and sampler.is_from(result, sample, format, is_valid)

@@ -111,15 +111,14 @@ internal data Group { kind: Kind, position: Size, intended: Char }
 internal fn groups(format: Format, widest_gap: Size) -> List<Group> {
   claim every group: Group {
     result.count_of(group)
-      == if group.kind.is_examined(format, widest_gap) and group.fits(format) { 1 } else { 0 }
+      == one_if(group.kind.is_examined(format, widest_gap) and group.fits(format))
   }
 
   var all = List<Group>()
   examined = kinds(format, widest_gap)
   for done, kind in examined {
     invariant every group: Group {
-      all.count_of(group)
-        == if examined[..done].has(group.kind) and group.fits(format) { 1 } else { 0 }
+      all.count_of(group) == one_if(examined[..done].has(group.kind) and group.fits(format))
     }
 
     spec before = all
@@ -127,11 +126,7 @@ internal fn groups(format: Format, widest_gap: Size) -> List<Group> {
       invariant every group: Group {
         all.count_of(group)
           == before.count_of(group)
-            + if group.kind == kind and group.position < position and group.fits(format) {
-              1
-            } else {
-              0
-            }
+            + one_if(group.kind == kind and group.position < position and group.fits(format))
       }
 
       all.append(groups_at(format, kind, position))
@@ -143,14 +138,11 @@ internal fn groups(format: Format, widest_gap: Size) -> List<Group> {
 
 fn groups_at(format: Format, kind: Kind, position: Size) -> List<Group> {
   claim every group: Group {
-    result.count_of(group)
-      == if group.kind == kind
-          and group.position == position
-          and format.allows_at(position, group.intended) {
-            1
-          } else {
-            0
-          }
+    result.count_of(group) == one_if(
+      group.kind == kind
+        and group.position == position
+        and format.allows_at(position, group.intended)
+    )
   }
 
   format.symbols_at(position).map(intended => Group { kind, position, intended })
@@ -159,8 +151,7 @@ fn groups_at(format: Format, kind: Kind, position: Size) -> List<Group> {
 internal fn Group.mistakes(self, format: Format) -> List<Mistake> {
   proved require @fits(format)
   claim every mistake: Mistake {
-    result.count_of(mistake)
-      == if mistake.group() == self and mistake.suits(format) { 1 } else { 0 }
+    result.count_of(mistake) == one_if(mistake.group() == self and mistake.suits(format))
   }
 
   var found = List<Mistake>()
@@ -168,7 +159,7 @@ internal fn Group.mistakes(self, format: Format) -> List<Mistake> {
   for done, typed in replacements {
     invariant every mistake: Mistake {
       found.count_of(mistake)
-        == if mistake.group() == self and replacements[..done].has(mistake.typed) { 1 } else { 0 }
+        == one_if(mistake.group() == self and replacements[..done].has(mistake.typed))
     }
 
     if typed != @intended {
@@ -191,7 +182,8 @@ fn Group.replacements(self, format: Format) -> List<Char> {
   }
 }
 
-// The claims are written in terms of these definitions, which share nothing with the code.
+// The claims are written in terms of these definitions, which don't use the code's lists of
+// mistakes or its changes.
 
 pub spec fn Mistake.can_be_made_in(self, code: [Char]) -> Bool {
   at = @position
@@ -255,6 +247,10 @@ pub spec fn Mistake.suits(self, format: Format) -> Bool {
 
 pub spec fn Mistake.is_examined(self, format: Format, widest_gap: Int) -> Bool {
   @kind.is_examined(format, widest_gap) and @suits(format)
+}
+
+spec fn one_if(condition: Bool) -> Int {
+  if condition { 1 } else { 0 }
 }
 
 internal spec fn Mistake.group(self) -> Group {

@@ -5,6 +5,8 @@ import ./figures { Figure, Tally }
 import ./format { Format }
 import ./mistakes { Group, Kind, Mistake }
 
+part proofs/report
+
 // How many valid codes the figures cover: either all that there are, or a sample.
 pub type Basis = all_codes(Nat) | sample(Size)
 
@@ -134,18 +136,6 @@ fn row(take heading: Text, figures: [Figure?]) -> List<Text> {
   }
 
   cells
-}
-
-spec fn shows(row: [Text], figures: [Figure?]) -> Bool {
-  row.size == figures.size + 1 and every column, figure in figures {
-    cell = row[column + 1]
-    if figure is some(rate) {
-      (rate is :exact(_) or cell.starts_with("est. "))
-        and (rate.missed() == 0 or not cell.contains("100"))
-    } else {
-      cell == ""
-    }
-  }
 }
 
 // Some codes, or parts of codes: how many there are, and one of them.
@@ -305,6 +295,8 @@ fn labeled_rates(basis: Basis, kind: Kind, tallies: [Tally]) -> Rates {
   }
 }
 
+// The claims are written in terms of these definitions.
+
 // Whether all the figures are estimates if they came from a sample, and exact if they didn't.
 pub spec fn Rates.has_labels_of(self, basis: Basis) -> Bool {
   (@overall is :estimate(_)) == (basis is :sample(_))
@@ -341,13 +333,6 @@ pub spec fn Report.has_room_for(self, format: Format, widest_gap: Int) -> Bool {
   }
 }
 
-// Whether two reports have the same basis, kinds and positions.
-internal spec fn Report.has_same_heading(self, other: Report) -> Bool {
-  @basis == other.basis
-    and @length == other.length
-    and every kind: Kind { @tallies.get(kind)?.size == other.tallies.get(kind)?.size }
-}
-
 pub spec fn Report.times_recorded(self, mistake: Mistake) -> Int {
   @outcomes.count(outcome => outcome.mistake == mistake)
 }
@@ -356,21 +341,6 @@ pub spec fn Report.times_recorded(self, mistake: Mistake) -> Int {
 pub spec fn Report.is_complete(self, format: Format, widest_gap: Int) -> Bool {
   @has_room_for(format, widest_gap) and every mistake: Mistake {
     @times_recorded(mistake) == if mistake.is_examined(format, widest_gap) { 1 } else { 0 }
-  }
-}
-
-// The same, while only some of the groups are done.
-internal spec fn Report.covers(self, groups: [Group], format: Format) -> Bool {
-  every mistake: Mistake {
-    @times_recorded(mistake)
-      == if mistake.suits(format) { groups.count_of(mistake.group()) } else { 0 }
-  }
-}
-
-// Whether this is an earlier report, with these mistakes recorded too.
-internal spec fn Report.adds_to(self, earlier: Report, added: [Mistake]) -> Bool {
-  @has_same_heading(earlier) and every mistake: Mistake {
-    @times_recorded(mistake) == earlier.times_recorded(mistake) + added.count_of(mistake)
   }
 }
 
@@ -417,19 +387,4 @@ pub spec fn are_ranked_without_repeats(pairs: [Miss]) -> Bool {
       not b.outranks(a) and not a.mistake.confuses_same_as(b.mistake)
     }
   }
-}
-
-proof fn miss_is_admitted(report: Report, rates: Rates, miss: Miss) {
-  require report.gives(rates), report.misses.has(miss), miss.mistake.kind == rates.kind
-  claim rates.admits(miss)
-
-  miss_is_recorded(report, miss)
-  prove missed_at(report.outcomes, rates.kind, miss.mistake.position) >= miss.figure.missed()
-}
-
-proof fn miss_is_recorded(report: Report, miss: Miss) {
-  require report.misses.has(miss)
-  claim report.outcomes.has(miss.outcome())
-    and miss.figure.missed() > 0
-    and report.tallies.has(miss.mistake.kind)
 }

@@ -1,4 +1,8 @@
 // Why following pairs of states gives the counts that trying every code would.
+//
+// Going backward, each pair's count is the number of endings that both of its states accept. Going
+// forward, each pair's count of beginnings is weighted by the misses that can follow from it. No
+// step changes the total, which starts as all of a slip's misses, and is what `finish` adds up.
 part of paired_states
 
 spec fn count_of(codes: Codes?) -> Int { codes?.count.value() else 0 }

@@ -1,4 +1,4 @@
-// Why following pairs of states gives what trying every code would.
+// Why the examples that the counter finds are valid codes, and what's known of its paths.
 part of paired_states
 
 // The changes of a mistake, which may be the same one, or may change nothing.

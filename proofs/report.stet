@@ -1,0 +1,52 @@
+// What's known of a report while it's being filled in, and why its rates show each of its misses.
+part of report
+
+// Whether two reports have the same basis, kinds and positions.
+internal spec fn Report.has_same_heading(self, other: Report) -> Bool {
+  @basis == other.basis
+    and @length == other.length
+    and every kind: Kind { @tallies.get(kind)?.size == other.tallies.get(kind)?.size }
+}
+
+// Whether the report has each mistake of these groups, and no other.
+internal spec fn Report.covers(self, groups: [Group], format: Format) -> Bool {
+  every mistake: Mistake {
+    @times_recorded(mistake)
+      == if mistake.suits(format) { groups.count_of(mistake.group()) } else { 0 }
+  }
+}
+
+// Whether this is an earlier report, with these mistakes recorded too.
+internal spec fn Report.adds_to(self, earlier: Report, added: [Mistake]) -> Bool {
+  @has_same_heading(earlier) and every mistake: Mistake {
+    @times_recorded(mistake) == earlier.times_recorded(mistake) + added.count_of(mistake)
+  }
+}
+
+// Whether a row's cells keep the labels of these figures, and hide none of their misses.
+spec fn shows(row: [Text], figures: [Figure?]) -> Bool {
+  row.size == figures.size + 1 and every column, figure in figures {
+    cell = row[column + 1]
+    if figure is some(rate) {
+      (rate is :exact(_) or cell.starts_with("est. "))
+        and (rate.missed() == 0 or not cell.contains("100"))
+    } else {
+      cell == ""
+    }
+  }
+}
+
+proof fn miss_is_admitted(report: Report, rates: Rates, miss: Miss) {
+  require report.gives(rates), report.misses.has(miss), miss.mistake.kind == rates.kind
+  claim rates.admits(miss)
+
+  miss_is_recorded(report, miss)
+  prove missed_at(report.outcomes, rates.kind, miss.mistake.position) >= miss.figure.missed()
+}
+
+proof fn miss_is_recorded(report: Report, miss: Miss) {
+  require report.misses.has(miss)
+  claim report.outcomes.has(miss.outcome())
+    and miss.figure.missed() > 0
+    and report.tallies.has(miss.mistake.kind)
+}
