@@ -26,10 +26,7 @@ pub type Machine {
   claim @state_counts.size == @moves.size + 1
     and start_state < @state_counts[0]
     and every position, moves in @moves {
-      every _, targets in moves {
-        targets.size == @state_counts[position]
-          and every target in targets { target < @state_counts[position + 1] }
-      }
+      are_in_range(moves, @state_counts[position], @state_counts[position + 1])
     }
 
 // Builds a machine by following `step` from `start` to each state that a code can reach. `step` is
@@ -59,14 +56,19 @@ pub fn Machine.new<S: Key + Copy + Owned>(
     invariant layers[0] == [old start] and layers[position] == states
     invariant every at, moves_there in moves {
       (every symbol: Char { moves_there.has(symbol) == format.allows_at(at, symbol) })
-        and follow_step(moves_there, format, at, layers[at], layers[at + 1], step)
+        and are_in_range(moves_there, layers[at].size, layers[at + 1].size)
+    }
+
+    // A line that names `step` says nothing if that has effects, so the ranges are stated apart.
+    invariant every at, moves_there in moves {
+      follow_step(moves_there, format, at, layers[at], layers[at + 1], step)
     }
 
     var numbers = Map<S, State>(), moves_here = Moves()
     symbols = format.symbols_at(position)
     for done, symbol in symbols {
       invariant every each: Char { moves_here.has(each) == symbols[..done].has(each) }
-      invariant is_numbered(numbers)
+      invariant is_numbered(numbers) and are_in_range(moves_here, states.size, numbers.size)
       invariant follow_step(moves_here, format, position, states, numbers.keys(), step)
 
       value = format.alphabet.find(symbol) else panic("an allowed symbol is in the alphabet")
@@ -115,11 +117,13 @@ fn number_all<S: Key + Copy + Owned>(
 ) -> List<State> {
   proved require is_numbered(numbers)
   claim is_numbered(numbers) and (old numbers).keys().is_prefix_of(numbers.keys())
+  claim result.size == states.size and every target in result { target < numbers.size }
   claim leads(result, states, numbers.keys(), step)
 
   var targets = List<State>()
   for done, state in states {
     invariant is_numbered(numbers) and (old numbers).keys().is_prefix_of(numbers.keys())
+    invariant targets.size == done and every target in targets { target < numbers.size }
     invariant leads(targets, states[..done], numbers.keys(), step)
 
     targets.push(numbers.get_or_insert(step(state), numbers.size))

@@ -85,3 +85,17 @@ pub fn machine_by_table(
     accepts: state => accepting.has(state),
   )
 }
+
+// A `step` may have effects, and its states needn't be numbers. The machine is still well formed.
+pub port Steps {
+  next(state: Str, position: Int, value: Int) -> Text
+}
+
+pub fn machine_by_asking(take format: Format, take start: Text) -> Machine {
+  Machine.new(
+    format,
+    start,
+    step: (state, position, value) => Steps.next(state, position, value),
+    accepts: state => state.is_empty(),
+  )
+}

@@ -1,6 +1,12 @@
 // Why a machine's numbered states behave like the states of the function that it was built from.
 part of machine
 
+spec fn are_in_range(moves: Moves, states_before: Int, states_after: Int) -> Bool {
+  every _, targets in moves {
+    targets.size == states_before and every target in targets { target < states_after }
+  }
+}
+
 spec fn is_numbered<S: Key>(numbers: Map<S, State>) -> Bool {
   every at, entry in numbers.entry_list() { entry.value == at }
 }
