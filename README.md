@@ -76,13 +76,26 @@ A figure is `:exact(tally)` or `:estimate(tally)`, so you have to match on its l
 Luhn's check on 16 digits is counted in about 10 ms, and 34 letters and digits with 97 states in about 3 s. Time and memory grow with the number of states, or at worst with its square, and nothing limits it. So reduce a sum by its modulus at each step.
 
 ## What's proved, and what isn't
-**Proved:**
-- The two codes of each miss differ, and exactly that mistake turns the first into the second. A mistake always changes its code, so a swap of equal symbols isn't one.
-- Every figure in a report from `estimate` is an `:estimate`, whose text begins with "est.". Every figure from `count` is `:exact`. The proof of `estimate` is checked with the validator that the demo passes, though its label doesn't depend on the validator.
-- If a tally has a miss, its detection rate isn't 1, and its percentage is worked out as less than 100.
+**Proved,** for any length, alphabet and width of gap:
+- **The counts are exact.** Each figure from `count` is what you'd get by making each mistake in every code that the machine accepts. So is the number of valid codes, and `count` fails only if that's 0.
+- **No mistake is left out.** Both kinds of report cover each mistake once. A position's figure is the sum of its mistakes, the overall figure is the sum of the positions, and `misses` lists just those that were missed. If a mistake of an examined kind turns one valid code into another, `count` lists it.
+- **An estimate is true of its sample,** which has as many valid codes as you asked for. Each of its figures is an `:estimate`, whose text and whose cell in the table begin with "est.". Each figure from `count` is `:exact`.
+- **A miss has two different valid codes,** and exactly that mistake turns the first into the second. A mistake always changes its code, so a swap of equal symbols isn't one.
+- **A miss is never shown as 100%.** It counts in its own figure, its position's and the overall one. None of those has a detection rate of 1, or "100" in its text or its cell in the table.
+- **`confusable_pairs` loses nothing.** Each miss is there, or else its reverse or a look-alike or substitution of the same symbols at that position is. No two pairs repeat each other, and they're in order.
+- **A machine is the scheme that you described.** A format has the symbols, length and look-alikes that it was given. A machine accepts just the codes that fit it and that `step` and `accepts` pass, and `is_valid` never panics.
 
-**Checked on every call:** that a miss's mistake can be made in its intended code, and for `count`, that the machine accepts both codes. A failure would be a bug here, and panics.
+**Where the proofs stop:**
+- They're about calls that return. That `count` and `estimate` don't panic is only tested, and nothing limits their time or memory.
+- A proof about a closure covers those that this package passes, so proved.stet passes tables and ports that can answer in any way. An estimate's label, and that it covers each mistake, are proved for any validator. Its counts and the validity of its codes are proved for one that has no effects.
+- That a machine follows its `step` is proved where the states are Ints, and `step` and `accepts` have no effects. The counts are proved for any machine.
+- They take the claims of Stet's `big`, `random` and std as given.
+
+**Checked at run time:** that a `Mistake` which you build has two different symbols, and the indexes and sums that the compiler couldn't prove safe. A failure panics.
 
 **Only tested:**
-- That the counts are right, that every missed mistake is listed, and that a sample's pairs are valid. Both kinds of report are compared with trying every mistake, on small random machines. The counts are also compared with the known rates of Luhn, Verhoeff, EAN-13 and ISBN-10.
-- That a machine follows its `step`, that a sample is fair, the order of the pairs, and the printed table and percentages.
+- That a sample is fair, and when `estimate` gives up. The proofs would allow a sample that repeats one code.
+- Which formats are refused, and that the others aren't.
+- The value of a `detection_rate`, the digits of a percentage, and the rest of the printed text, such as the table's headings and layout and that no cell is left blank.
+
+The tests compare both kinds of report, with their pairs and tables, with trying every mistake on random machines. Those have up to 40 positions with every width of gap, or up to 16 symbols and 60 states. The counts are also compared with the known rates of Luhn, Verhoeff, EAN-13 and ISBN-10.
