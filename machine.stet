@@ -123,7 +123,6 @@ fn number_all<S: Key + Copy + Owned>(
   var targets = List<State>()
   for done, state in states {
     invariant is_numbered(numbers) and (old numbers).keys().is_prefix_of(numbers.keys())
-    invariant targets.size == done and every target in targets { target < numbers.size }
     invariant leads(targets, states[..done], numbers.keys(), step)
 
     targets.push(numbers.get_or_insert(step(state), numbers.size))

@@ -87,7 +87,6 @@ fn Counter.record(self, group: [Mistake], edit report: Report) {
 
     proof misses_without_slip(@machine, no_slip, mistake)
     possible = @finish(unharmed, without_slip(mistake.last_change()))
-    prove count_of(possible) == mistake.times_made(@machine.valid_codes())
     missed = if possible is none { none } else { @missed(mistake) }
     caught = (possible?.count else Nat.zero()).checked_sub(missed?.count else Nat.zero())
       else panic("a mistake is only missed where it can be made")

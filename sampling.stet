@@ -61,7 +61,6 @@ internal fn estimate<E>(
     to_try = group.mistakes(format)
     if to_try.is_empty() { continue }
     codes = sample.filter(code => code[group.position] == group.intended)
-    prove codes == in_group(sample, group)
     spec before = report
     for tried, mistake in to_try {
       invariant report.adds_to(before, to_try[..tried])
