@@ -133,6 +133,12 @@ fn expect_to_cover(
   }
 
   expect unlisted.is_empty()
+
+  // The misses are in the order of the table's columns, and then of its rows.
+  expect report.misses
+    .map(miss => (kinds.find(miss.mistake.kind) else panic("it was tried"), miss.mistake.position))
+    .is_sorted()
+
   expect_one_pair_for_each_confusion(report)
   expect_table_of_rates(report, length: scheme.allowed.size)
 }
