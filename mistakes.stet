@@ -107,6 +107,8 @@ internal fn kinds(format: Format, widest_gap: Size) -> List<Kind> {
 // The mistakes that have the same kind, position and intended symbol.
 internal data Group { kind: Kind, position: Size, intended: Char }
 
+internal fn Group.start(self) -> (Size, Char) { (@position, @intended) }
+
 // Returns the groups that are examined, in order of kind and then of position.
 internal fn groups(format: Format, widest_gap: Size) -> List<Group> {
   claim every group: Group {

@@ -7,7 +7,7 @@
 import big { Nat }
 import ./format { count_by_first_symbol, each_code_is_listed_once }
 import ./machine { Machine, State, start_state, stuck }
-import ./mistakes { Change, Mistake }
+import ./mistakes { Change, Group, Mistake }
 import ./report { Codes, Report }
 
 part proofs/paired_states, proofs/counts
@@ -19,8 +19,16 @@ type Pair = (State, State)
 // left out, which in a good scheme is nearly all of them.
 type Paths = Map<Pair, Codes>
 
+// The beginnings that have been followed through a mistake's first change, and on to a position.
+type Walk { position: Size, paths: Paths }
+
+// How far each first change has been followed, so that a swap across a wider gap can go on from
+// there. Starting again for each width would take time in proportion to the square of the widest.
+type Walks = Map<Change, Walk>
+
 type Counter {
   machine: read Machine,
+  widest_gap: Size,
   // At each position, the beginnings that lead to a pair with no mistake made.
   beginnings: List<Paths>,
   // At each position, the endings that both copies accept from a pair.
@@ -46,38 +54,68 @@ internal fn count(machine: Machine, widest_gap: Size) -> Report fails NoValidCod
     result.is_complete(machine.format, widest_gap) and is_right(machine, result)
   }
 
-  counter = Counter { machine, beginnings: beginnings_of(machine), endings: endings_of(machine) }
+  counter = Counter {
+    machine,
+    widest_gap,
+    beginnings: beginnings_of(machine),
+    endings: endings_of(machine),
+  }
+
   proof valid_codes_are_endings(machine)
   valid = counter.endings[0].get((start_state, start_state)) else fail NoValidCodes {}
 
   var report = Report.new(:all_codes(valid.count), machine.format, widest_gap)
   groups = mistakes.groups(machine.format, widest_gap)
-  for done, group in groups {
+
+  // Only groups that start alike share walks. Taking those together keeps few walks in memory.
+  by_start = groups.group_by(group => group.start())
+  for _, alike in by_start {
     invariant report.basis == :all_codes(valid.count)
       and report.has_room_for(machine.format, widest_gap)
-    invariant report.covers(groups[..done], machine.format)
+    invariant report.covers(groups.filter(group => not _rest.has(group.start())), machine.format)
     invariant is_right(machine, report)
 
-    counter.record(group.mistakes(machine.format), edit report)
+    counter.record_all(alike, edit report)
   }
 
+  report.sort_misses()
   report
 }
 
+// Records the mistakes of some groups. It's quickest if narrower gaps come before wider ones.
+fn Counter.record_all(self, groups: [Group], edit report: Report) {
+  proved require every group in groups { group.fits(@machine.format) }
+  claim report.adds_groups_to(old report, groups, @machine.format)
+  claim if is_right(@machine, old report) { is_right(@machine, report) }
+
+  var walks = Walks()
+  for done, group in groups {
+    invariant are_walks(@machine, walks)
+    invariant report.adds_groups_to(old report, groups[..done], @machine.format)
+    invariant if is_right(@machine, old report) { is_right(@machine, report) }
+
+    @record(group.mistakes(@machine.format), edit walks, edit report)
+  }
+}
+
 // Records some mistakes that have the same kind, position and intended symbol.
-fn Counter.record(self, group: [Mistake], edit report: Report) {
+fn Counter.record(self, group: [Mistake], edit walks: Walks, edit report: Report) {
   proved require every mistake in group {
     mistake.group() == group[0].group() and mistake.group().fits(@machine.format)
   }
 
+  proved require are_walks(@machine, walks)
+  claim are_walks(@machine, walks)
   claim report.adds_to(old report, group)
   claim if is_right(@machine, old report) { is_right(@machine, report) }
 
   if group.is_empty() { return }
 
   // The codes that a mistake can be made in are those that are valid when it isn't made.
-  unharmed = @lead_up(without_slip(group[0].first_change()), group[0].last_change(), _ => true)
+  first = without_slip(group[0].first_change())
+  unharmed = @lead_up(first, group[0].last_change(), edit walks, _ => true)
   for mistake in group {
+    invariant are_walks(@machine, walks)
     invariant if is_right(@machine, old report) { is_right(@machine, report) }
 
     spec no_slip = Slip {
@@ -87,7 +125,7 @@ fn Counter.record(self, group: [Mistake], edit report: Report) {
 
     proof misses_without_slip(@machine, no_slip, mistake)
     possible = @finish(unharmed, without_slip(mistake.last_change()))
-    missed = if possible is none { none } else { @missed(mistake) }
+    missed = if possible is none { none } else { @missed(mistake, edit walks) }
     caught = (possible?.count else Nat.zero()).checked_sub(missed?.count else Nat.zero())
       else panic("a mistake is only missed where it can be made")
     report.record(mistake, caught, missed)
@@ -97,9 +135,17 @@ fn Counter.record(self, group: [Mistake], edit report: Report) {
 fn without_slip(change: Change) -> Change { Change { ..change, typed: change.intended } }
 
 // Follows every beginning through a mistake's first change and its gap, to just before its last.
-// At the end of a gap, it keeps only the pairs that are wanted.
-fn Counter.lead_up(self, first: Change, last: Change, is_wanted: fn(Pair) -> Bool) -> Paths {
+// It saves the walk for a wider gap, or at the end of the widest, keeps only the wanted pairs.
+fn Counter.lead_up(
+  self,
+  first: Change,
+  last: Change,
+  edit walks: Walks,
+  is_wanted: fn(Pair) -> Bool,
+) -> Paths {
   proved require first.position <= last.position < @machine.format.length()
+  proved require are_walks(@machine, walks)
+  claim are_walks(@machine, walks)
   claim every slip: Slip {
     if slip.first == first
         and slip.last.position == last.position
@@ -109,28 +155,52 @@ fn Counter.lead_up(self, first: Change, last: Change, is_wanted: fn(Pair) -> Boo
   }
 
   if first.position == last.position { return @beginnings[first.position] }
-  var paths = advance(@machine, @beginnings[first.position], first.position, [first], _ => true)
-  for position in first.position + 1..last.position {
+  var walk = @resume(first, walks.swap_remove(first), last.position)
+  furthest = min(first.position + @widest_gap + 1, @machine.format.length() - 1)
+  goes_on = last.position < furthest
+  for position in walk.position..last.position {
     invariant every slip: Slip {
       if slip.first == first
           and slip.last.position == last.position
           and slip.needs_only(@machine, last.position, is_wanted) {
-        slip.is_led_by(@machine, position, paths)
+        slip.is_led_by(@machine, position, walk.paths)
       }
     }
 
-    is_inside = position + 1 < last.position
-    paths = advance(@machine, paths, position, typed_correctly(@machine, position), pair => {
-      is_inside or is_wanted(pair)
-    })
+    invariant if goes_on { are_after(@machine, first, position, walk.paths) }
+
+    keeps_all = goes_on or position + 1 < last.position
+    walk.paths = advance(
+      @machine,
+      walk.paths,
+      position,
+      typed_correctly(@machine, position),
+      pair => { keeps_all or is_wanted(pair) },
+    )
   }
 
-  paths
+  if goes_on {
+    walks[first] = Walk { position: last.position, paths: walk.paths }
+  }
+
+  walk.paths
+}
+
+// Returns an earlier walk if it hasn't gone past `end`, or else starts a new one.
+fn Counter.resume(self, first: Change, take earlier: Walk?, end: Size) -> Walk {
+  proved require first.position < end < @machine.format.length()
+  proved require if earlier is some(walk) { are_after(@machine, first, walk.position, walk.paths) }
+  claim result.position <= end and are_after(@machine, first, result.position, result.paths)
+
+  if earlier is some(walk) and walk.position <= end { return walk }
+  paths = advance(@machine, @beginnings[first.position], first.position, [first], _ => true)
+  Walk { position: first.position + 1, paths }
 }
 
 // Returns the codes in which a mistake is missed.
-fn Counter.missed(self, mistake: Mistake) -> Codes? {
-  proved require mistake.group().fits(@machine.format)
+fn Counter.missed(self, mistake: Mistake, edit walks: Walks) -> Codes? {
+  proved require mistake.group().fits(@machine.format) and are_walks(@machine, walks)
+  claim are_walks(@machine, walks)
   claim count_of(result)
     == mistake.times_missed(@machine.valid_codes(), code => @machine.passes(code))
   claim if result is some(codes) {
@@ -147,7 +217,7 @@ fn Counter.missed(self, mistake: Mistake) -> Codes? {
   // Most paths through a gap lead nowhere, and it's far cheaper to see that than to count them.
   endings = @endings[last.position + 1]
   proof misses_at_last(@machine, slip, endings)
-  paths = @lead_up(mistake.first_change(), last, ((intended, typed)) => {
+  paths = @lead_up(mistake.first_change(), last, edit walks, ((intended, typed)) => {
     endings.has((intended_moves[intended], typed_moves[typed]))
   })
 

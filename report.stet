@@ -66,7 +66,10 @@ pub type Report {
   claim every miss in @misses { (miss.figure is :estimate(_)) == (@basis is :sample(_)) }
 
   // The misses are just the mistakes that were ever missed.
-  claim @misses.map(miss => miss.outcome()) == @outcomes.filter(outcome => outcome.missed > 0)
+  claim is_permutation(
+    @misses.map(miss => miss.outcome()),
+    @outcomes.filter(outcome => outcome.missed > 0),
+  )
 
   // Each outcome is counted at its own kind and position, and nothing else is.
   claim every outcome in @outcomes {
@@ -197,6 +200,25 @@ internal fn Report.record(edit self, mistake: Mistake, take caught: Nat, missed:
       typed: Text.from_chars(typed),
     })
   }
+}
+
+// Puts the misses in order of kind and then of position, if they weren't recorded that way.
+internal fn Report.sort_misses(edit self) {
+  claim @has_same_heading(old self) and @outcomes == old @outcomes
+  claim is_permutation(@misses, old @misses)
+
+  kinds = @tallies.keys()
+  @misses.sort_by(miss => {
+    column = kinds.find(miss.mistake.kind) else panic("the report has each kind that's tried")
+    (column, miss.mistake.position)
+  })
+
+  proof permutation_map(@misses, old @misses, miss => miss.outcome())
+  proof permutation_transitive(
+    @misses.map(miss => miss.outcome()),
+    (old @misses).map(miss => miss.outcome()),
+    @outcomes.filter(outcome => outcome.missed > 0),
+  )
 }
 
 // Returns the rates of each kind of mistake that was examined.

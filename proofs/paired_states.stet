@@ -83,6 +83,19 @@ spec fn are_beginnings(machine: Machine, position: Int, paths: Paths) -> Bool {
   }
 }
 
+// Whether these beginnings are right for every slip that has made this change, and has one to come.
+spec fn are_after(machine: Machine, first: Change, position: Int, paths: Paths) -> Bool {
+  first.position < position and every slip: Slip {
+    if slip.first == first and position <= slip.last.position {
+      slip.is_led_by(machine, position, paths)
+    }
+  }
+}
+
+spec fn are_walks(machine: Machine, walks: Walks) -> Bool {
+  every first, walk in walks { are_after(machine, first, walk.position, walk.paths) }
+}
+
 spec fn are_all_beginnings(machine: Machine, all: [Paths]) -> Bool {
   all.size == machine.format.length() + 1
     and every position, paths in all { are_beginnings(machine, position, paths) }

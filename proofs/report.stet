@@ -23,6 +23,20 @@ internal spec fn Report.adds_to(self, earlier: Report, added: [Mistake]) -> Bool
   }
 }
 
+// Whether this is an earlier report, with each mistake of these groups recorded too.
+internal spec fn Report.adds_groups_to(
+  self,
+  earlier: Report,
+  added: [Group],
+  format: Format,
+) -> Bool {
+  @has_same_heading(earlier) and every mistake: Mistake {
+    @times_recorded(mistake)
+      == earlier.times_recorded(mistake)
+        + if mistake.suits(format) { added.count_of(mistake.group()) } else { 0 }
+  }
+}
+
 // Whether a row's cells keep the labels of these figures, and hide none of their misses.
 spec fn shows(row: [Text], figures: [Figure?]) -> Bool {
   row.size == figures.size + 1 and every column, figure in figures {
