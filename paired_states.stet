@@ -89,11 +89,7 @@ fn Counter.record_all(self, groups: [Group], edit report: Report) {
   claim if is_right(@machine, old report) { is_right(@machine, report) }
 
   var walks = Walks()
-  for done, group in groups {
-    invariant are_walks(@machine, walks)
-    invariant report.adds_groups_to(old report, groups[..done], @machine.format)
-    invariant if is_right(@machine, old report) { is_right(@machine, report) }
-
+  for group in groups {
     @record(group.mistakes(@machine.format), edit walks, edit report)
   }
 }
@@ -115,7 +111,6 @@ fn Counter.record(self, group: [Mistake], edit walks: Walks, edit report: Report
   first = without_slip(group[0].first_change())
   unharmed = @lead_up(first, group[0].last_change(), edit walks, _ => true)
   for mistake in group {
-    invariant are_walks(@machine, walks)
     invariant if is_right(@machine, old report) { is_right(@machine, report) }
 
     spec no_slip = Slip {

@@ -214,11 +214,6 @@ internal fn Report.sort_misses(edit self) {
   })
 
   proof permutation_map(@misses, old @misses, miss => miss.outcome())
-  proof permutation_transitive(
-    @misses.map(miss => miss.outcome()),
-    (old @misses).map(miss => miss.outcome()),
-    @outcomes.filter(outcome => outcome.missed > 0),
-  )
 }
 
 // Returns the rates of each kind of mistake that was examined.
