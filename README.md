@@ -57,23 +57,28 @@ doubled symbol: est. 93.26%
 | `:gap_swap(gap)` | 132 typed as 231, for a gap of 1. Pass `widest_gap` to examine wider ones too |
 | `:doubled` | 11 typed as 22 |
 
-A mistake is missed if it turns a valid code into another valid code. A rate is the share that's caught, where each mistake counts once for each valid code that it can be made in. Positions count from 0 at the left, and a mistake belongs to the first one that it changes.
+A mistake is missed if it turns a valid code into another valid code. A code that doesn't fit the format is never valid, and your function isn't asked about it. So if it reads O as 0, put O in the alphabet, or each O that's typed will count as caught.
+
+A rate is the share that's caught, where each mistake counts once for each valid code that it can be made in. Positions count from 0 at the left, and a mistake belongs to the first one that it changes.
 
 ## The calls
 | Call | What it does |
 |-|-|
 | `Format.new(alphabet, length, look_alikes)` | Describes the codes. A symbol's value is its index in the alphabet. |
-| `format.allowing(symbols, first, last)` | Narrows some positions. An ISBN-10 is `Format.new("0123456789X", 10).allowing("0123456789", first: 0, last: 8)`. |
+| `format.allowing(symbols, first, last)` | Sets the symbols of some positions, in place of any that were set before. An ISBN-10 is `Format.new("0123456789X", 10).allowing("0123456789", first: 0, last: 8)`. |
 | `Machine.new(format, start, step, accepts)` | Builds a machine, whose state is a number, a tuple or any other key. `machine.is_valid(code)` runs it. |
 | `count(machine, widest_gap)` | Returns an exact report. It fails if no code is valid. |
 | `estimate(format, is_valid, widest_gap, sampling)` | Draws valid codes at random, and makes every mistake in each. `Sampling` sets how many `codes` (1,000), the `seed`, and `max_draws` (a million), the number of invalid codes in a row after which it fails. |
 | `report.rates()`, `report.rates_of(kind)` | Each kind's `overall` figure, and its figures `by_position`. |
-| `report.misses` | Each missed `mistake`, with its own `figure`, and an `intended` and a `typed` code. |
+| `report.misses` | Each missed `mistake`, with its own `figure`, and an `intended` and a `typed` code. They're in order of kind, and then of position. |
 | `report.confusable_pairs()` | Those pairs without repeats: look-alikes first, and then the most often missed. |
 
 A figure is `:exact(tally)` or `:estimate(tally)`, so you have to match on its label to reach `tally.caught`, `tally.missed` or `tally.detection_rate()`. The counts are `big.Nat`s, which don't overflow. A sample can overlook a rare miss, so "est. 100.00%" only says that none was found.
 
-Luhn's check on 16 digits is counted in about 10 ms, and 34 letters and digits with 97 states in about 3 s. Time and memory grow with the number of states, or at worst with its square, and nothing limits it. So reduce a sum by its modulus at each step.
+Luhn's check on 16 digits is counted in about 10 ms, and 34 letters and digits with 97 states in about 3 s. Nothing limits the time or memory that `count` takes, so use `estimate` where these add up to too much:
+- **States.** Both grow with their number, or at worst with its square. So reduce a sum by its modulus at each step.
+- **Symbols.** Twice as many take about eight times as long.
+- **Gaps.** Each width takes about as long as the first, if a symbol's weight depends only on its position. If not, the wider ones can take far longer. An IBAN reads a letter as two digits, and takes 3 s with a `widest_gap` of 1, 20 s with 2, and two minutes with 3.
 
 ## What's proved, and what isn't
 **Proved,** for any length, alphabet and width of gap:
@@ -96,6 +101,8 @@ Luhn's check on 16 digits is counted in about 10 ms, and 34 letters and digits w
 **Only tested:**
 - That a sample is fair, and when `estimate` gives up. The proofs would allow a sample that repeats one code.
 - Which formats are refused, and that the others aren't.
+- That a machine follows its `step` if its states aren't Ints, such as tuples.
+- The order of `misses`, and that a weighted sum's time grows no faster than `widest_gap`.
 - The value of a `detection_rate`, the digits of a percentage, and the rest of the printed text, such as the table's headings and layout and that no cell is left blank.
 
 The tests compare both kinds of report, with their pairs and tables, with trying every mistake on random machines. Those have up to 40 positions with every width of gap, or up to 16 symbols and 60 states. The counts are also compared with the known rates of Luhn, Verhoeff, EAN-13 and ISBN-10.
