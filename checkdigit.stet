@@ -13,6 +13,8 @@ import ./sampling as sampler
 pub type Format = formats.Format
 pub type FormatError = formats.FormatError
 pub type Machine = machine.Machine
+pub type StateLimit = machine.StateLimit
+pub type TooManyStates = machine.TooManyStates
 
 pub type Kind = mistakes.Kind
 pub type Gap = mistakes.Gap

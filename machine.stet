@@ -29,6 +29,18 @@ pub type Machine {
       are_in_range(moves, @state_counts[position], @state_counts[position + 1])
     }
 
+pub type StateLimit = Size where it >= 1
+
+// `position` is the first that has more than `max_states` states once its symbol is read.
+pub data TooManyStates { max_states: Int, position: Int }
+
+pub TooManyStates is Shown {
+  fn text(self) -> Text {
+    "the states at position {@position} are over the limit of {@max_states}: "
+      + "reduce the state at each step, raise max_states, or use estimate"
+  }
+}
+
 // Builds a machine by following `step` from `start` to each state that a code can reach. `step` is
 // given a state, a position and the value of the symbol there, and returns the next state. A code
 // is valid if it fits the format and `accepts` its last state.
@@ -39,14 +51,33 @@ pub fn Machine.new<S: Key + Copy + Owned>(
   take start: S,
   step: fn(S, Int, Int) -> S,
   accepts: fn(S) -> Bool,
-) -> Machine {
-  claim identical(result.format, format)
-  claim every code: List<Char> {
-    every trace: List<S> {
-      if format.allows(code) and is_trace(trace, format, start, step, code) {
-        result.passes(code) == accepts(trace[code.size])
+  max_states: StateLimit = 2000,
+) -> Machine fails TooManyStates {
+  claim if succeeds { identical(result.format, format) }
+  claim if succeeds {
+    every code: List<Char> {
+      every trace: List<S> {
+        if format.allows(code) and is_trace(trace, format, start, step, code) {
+          result.passes(code) == accepts(trace[code.size])
+        }
       }
     }
+  }
+
+  // It's refused just if some position has too many states, and the failure names the first.
+  claim if succeeds {
+    every position in 0..format.length() {
+      states_after(position, format, start, step).size() <= max_states
+    }
+  }
+
+  claim if fails TooManyStates { max_states: limit, position: first } {
+    limit == max_states
+      and 0 <= first < format.length()
+      and states_after(first, format, start, step).size() > max_states
+      and every position in 0..first {
+        states_after(position, format, start, step).size() <= max_states
+      }
   }
 
   var states: List<S> = [start], moves = List<Moves>()
@@ -205,6 +236,23 @@ spec fn is_trace<S: Key>(
   trace.size == code.size + 1 and trace[0] == start and every position, symbol in code {
     trace[position + 1] == step(trace[position], position, format.value_of(symbol))
   }
+}
+
+// The states that can be reached just after the symbol at a position is read.
+spec fn states_after<S: Key>(
+  position: Int,
+  format: Format,
+  start: S,
+  step: fn(S, Int, Int) -> S,
+) -> SpecSet<S> {
+  require position < format.length()
+  decreases position + 1
+
+  if position < 0 { return SpecSet.of([start]) }
+  before = states_after(position - 1, format, start, step).keys()
+  SpecSet.of(format.symbols_at(position).flat_map(symbol => {
+    before.map(state => step(state, position, format.value_of(symbol)))
+  }))
 }
 
 pub spec fn Machine.valid_codes(self) -> [[Char]] {

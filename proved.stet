@@ -1,5 +1,5 @@
 // Rules that span several calls, and the closures that the generic functions are proved with.
-import ./checkdigit { Format, Machine, Mistake, Report, Sampling }
+import ./checkdigit { Format, Machine, Mistake, Report, Sampling, StateLimit }
 import ./format { each_code_is_listed_once }
 import ./machine { valid_code_fits }
 
@@ -77,12 +77,14 @@ pub fn machine_by_table(
   start: Int,
   steps: Map<(Int, Int, Int), Int>,
   accepting: Set<Int>,
+  max_states: StateLimit,
 ) -> Machine {
   Machine.new(
     format,
     start,
     step: (state, position, value) => steps.get((state, position, value)) else state,
     accepts: state => accepting.has(state),
+    max_states,
   )
 }
 
@@ -91,11 +93,12 @@ pub port Steps {
   next(state: Str, position: Int, value: Int) -> Text
 }
 
-pub fn machine_by_asking(take format: Format, take start: Text) -> Machine {
+pub fn machine_by_asking(take format: Format, take start: Text, max_states: StateLimit) -> Machine {
   Machine.new(
     format,
     start,
     step: (state, position, value) => Steps.next(state, position, value),
     accepts: state => state.is_empty(),
+    max_states,
   )
 }

@@ -1,5 +1,8 @@
 import big { Nat }
-import checkdigit { Figure, Format, Kind, Machine, Miss, NoValidCodes, Report, Sampling, Tally }
+import checkdigit {
+  Basis, Figure, Format, Kind, Machine, Miss, NoValidCodes, Rates, Report, Sampling, StateLimit,
+  Tally, TooManyStates,
+}
 import random
 import ./model { Scheme, Typo }
 
@@ -35,14 +38,51 @@ test "both reports are right for many symbols and states" (seed: u64) {
   expect_right_estimate(scheme, 1, Sampling { codes: 10, seed: rng.below(1000) })
 }
 
-fn expect_right_count(scheme: Scheme, widest_gap: Size) {
-  machine = Machine.new(
+test "a limit refuses a scheme at its first position with more states, or changes nothing" (
+  seed: u64,
+) {
+  var rng = random.new(seed)
+  expect_right_limits(model.small_scheme(edit rng))
+  expect_right_limits(model.long_scheme(edit rng))
+  expect_right_limits(model.wide_scheme(edit rng))
+}
+
+// Tries every limit, up to one more than the scheme needs.
+fn expect_right_limits(scheme: Scheme) {
+  counts = scheme.state_counts()
+  most = counts.max() else panic("a code has a position")
+  by_default = findings(machine_of(scheme))
+  for limit in 1..=most + 1 {
+    max_states = StateLimit(limit)
+    if counts.find_where(count => count > limit) is some(first) {
+      expect machine_of(scheme, max_states) fails TooManyStates {
+        max_states: limit,
+        position: first,
+      }
+    } else {
+      expect findings(machine_of(scheme, max_states)) == by_default
+    }
+  }
+}
+
+// Returns all that a machine's report holds, or none if no code is valid.
+fn findings(machine: Machine) -> (Basis, List<Rates>, List<Miss>)? {
+  report = checkdigit.count(machine) catch NoValidCodes(_) { return none }
+  (report.basis, report.rates(), report.misses)
+}
+
+fn machine_of(scheme: Scheme, max_states: StateLimit = 2000) -> Machine {
+  Machine.new(
     format_of(scheme),
     start: 0,
     step: (state, position, value) => scheme.next[position][state][value],
     accepts: state => scheme.accepting[state],
+    max_states,
   )
+}
 
+fn expect_right_count(scheme: Scheme, widest_gap: Size) {
+  machine = machine_of(scheme)
   codes = scheme.valid_codes()
   if codes.is_empty() {
     expect checkdigit.count(machine, widest_gap) fails NoValidCodes {}

@@ -86,6 +86,19 @@ pub fn Scheme.valid_codes(self) -> List<List<Char>> {
   codes.filter(code => @is_valid(code))
 }
 
+// Returns how many different states there are after each position, by reading every code, valid or
+// not.
+pub fn Scheme.state_counts(self) -> List<Int> {
+  var ends: List<Int> = [0], counts = List<Int>()
+  for position, symbols in @allowed {
+    values = symbols.map(symbol => @alphabet.find(symbol) else panic("it's allowed"))
+    ends = ends.flat_map(state => values.map(value => @next[position][state][value]))
+    counts.push(Set.of(ends).size)
+  }
+
+  counts
+}
+
 pub data Typo { kind: Kind, position: Int, typed: List<Char> }
 
 // Returns every way to mistype a code.
