@@ -45,7 +45,8 @@ pub TooManyStates is Shown {
 // given a state, a position and the value of the symbol there, and returns the next state. A code
 // is valid if it fits the format and `accepts` its last state.
 //
-// Keep the states few, by reducing a sum by its modulus at each step.
+// Keep the states few, by reducing a sum by its modulus at each step. This fails as soon as it
+// finds more than `max_states` at one position, whether or not a valid code passes through them.
 pub fn Machine.new<S: Key + Copy + Owned>(
   take format: Format,
   take start: S,
@@ -103,7 +104,8 @@ pub fn Machine.new<S: Key + Copy + Owned>(
       invariant follow_step(moves_here, format, position, states, numbers.keys(), step)
 
       value = format.alphabet.find(symbol) else panic("an allowed symbol is in the alphabet")
-      moves_here[symbol] = number_all(states, edit numbers, state => step(state, position, value))
+      targets = number_all(states, edit numbers, max_states, state => step(state, position, value))
+      moves_here[symbol] = targets else fail TooManyStates { max_states, position }
     }
 
     moves.push(moves_here)
@@ -140,16 +142,21 @@ pub fn Machine.new<S: Key + Copy + Owned>(
   machine
 }
 
-// Returns the number of the state that each state leads to, and numbers those that are new.
+// Returns the number of the state that each state leads to, and numbers those that are new. Returns
+// none as soon as that makes more than `max_states`.
 fn number_all<S: Key + Copy + Owned>(
   states: [S],
   edit numbers: Map<S, State>,
+  max_states: StateLimit,
   step: fn(S) -> S,
-) -> List<State> {
+) -> List<State>? {
   proved require is_numbered(numbers)
   claim is_numbered(numbers) and (old numbers).keys().is_prefix_of(numbers.keys())
-  claim result.size == states.size and every target in result { target < numbers.size }
-  claim leads(result, states, numbers.keys(), step)
+  claim if result is some(targets) {
+    targets.size == states.size and every target in targets { target < numbers.size }
+  }
+
+  claim if result is some(targets) { leads(targets, states, numbers.keys(), step) }
 
   var targets = List<State>()
   for done, state in states {
@@ -157,6 +164,7 @@ fn number_all<S: Key + Copy + Owned>(
     invariant leads(targets, states[..done], numbers.keys(), step)
 
     targets.push(numbers.get_or_insert(step(state), numbers.size))
+    if numbers.size > max_states { return none }
   }
 
   targets

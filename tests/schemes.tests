@@ -1,9 +1,9 @@
 // Well-known schemes, whose codes and detection rates have been published.
-import checkdigit { Format, Machine }
+import checkdigit { Format, Machine, StateLimit }
 
 pub const digits = "0123456789"
 
-pub fn luhn(length: Int) -> Machine {
+pub fn luhn(length: Int, max_states: StateLimit = 2000) -> Machine {
   Machine.new(
     Format.new(digits, length),
     start: 0,
@@ -12,6 +12,7 @@ pub fn luhn(length: Int) -> Machine {
       (sum + value / 10 + value % 10) % 10
     },
     accepts: sum => sum == 0,
+    max_states,
   )
 }
 

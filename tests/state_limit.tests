@@ -1,19 +1,62 @@
-import checkdigit { Format, Machine }
+import big { Nat }
+import checkdigit { Format, Machine, StateLimit, TooManyStates }
 import ./schemes { digits }
 
-// The step forgets to reduce its number by 7, so each digit multiplies the states by 10.
-fn unreduced(length: Int, on_step: fn(Int)) -> Machine {
-  Machine.new(
-    Format.new(digits, length),
-    start: 0,
-    step: (number, position, digit) => {
-      on_step(position)
-      number * 10 + digit
-    },
-    accepts: number => number % 7 == 0,
-  )
+// This forgets to reduce its number by 7, so each digit multiplies the states by 10.
+fn unreduced(number: Int, _position: Int, digit: Int) -> Int { number * 10 + digit }
+
+fn is_multiple_of_7(number: Int) -> Bool { number % 7 == 0 }
+
+fn multiples_of_7(length: Int, max_states: StateLimit) -> Machine {
+  Machine.new(Format.new(digits, length), 0, unreduced, is_multiple_of_7, max_states)
 }
 
 test "a step that forgets its modulus is refused, and isn't called for a later position" {
-  expect unreduced(16, position => { expect position <= 3 }) fails _
+  var calls_at_3 = 0
+  expect Machine.new(
+    Format.new(digits, each(16, 5)),
+    start: 0,
+    step: (number, position, digit) => {
+      expect position <= 3
+      if position == 3 { calls_at_3 += 1 }
+      unreduced(number, position, digit)
+    },
+    accepts: is_multiple_of_7,
+  ) fails TooManyStates { max_states: 2000, position: 3 }
+
+  // Each of those calls finds a new state, so this is the first that's over the limit.
+  expect calls_at_3 == 2001
+}
+
+test "one state more than the limit is refused, at the first position or the last" {
+  expect multiples_of_7(1, 9) fails TooManyStates { max_states: 9, position: 0 }
+  expect multiples_of_7(3, 999) fails TooManyStates { max_states: 999, position: 2 }
+  expect multiples_of_7(5, 99_999) fails TooManyStates { max_states: 99_999, position: 4 }
+}
+
+test "exactly as many states as the limit are allowed" {
+  expect checkdigit.count(multiples_of_7(3, 1000)).basis == :all_codes(Nat.from_u64(143))
+
+  machine = multiples_of_7(5, 100_000)
+  expect machine.is_valid("00007") and not machine.is_valid("00008")
+}
+
+test "only the symbols that a position allows lead to states" {
+  format = Format.new(digits, 5).allowing("4", first: 0, last: 0).allowing("2", first: 1, last: 1)
+  machine = Machine.new(format, 0, unreduced, is_multiple_of_7)
+  expect checkdigit.count(machine).basis == :all_codes(Nat.from_u64(143))
+}
+
+test "Luhn's report is the same with a limit of 10" {
+  limited = checkdigit.count(schemes.luhn(16, max_states: 10))
+  by_default = checkdigit.count(schemes.luhn(16))
+  expect "{limited}" == "{by_default}"
+  expect limited.rates() == by_default.rates() and limited.misses == by_default.misses
+  expect limited.rates_of(:neighbor_swap) is some(swaps) and "{swaps.overall}" == "97.77%"
+}
+
+test "a refusal gives both numbers, and the three ways out" {
+  expect "{TooManyStates { max_states: 2000, position: 3 }}"
+    == "the states at position 3 are over the limit of 2000: reduce the state at each step, "
+      + "raise max_states, or use estimate"
 }
