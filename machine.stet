@@ -66,19 +66,9 @@ pub fn Machine.new<S: Key + Copy + Owned>(
   }
 
   // It's refused just if some position has too many states, and the failure names the first.
-  claim if succeeds {
-    every position in 0..format.length() {
-      states_after(position, format, start, step).size() <= max_states
-    }
-  }
-
-  claim if fails TooManyStates { max_states: limit, position: first } {
-    limit == max_states
-      and 0 <= first < format.length()
-      and states_after(first, format, start, step).size() > max_states
-      and every position in 0..first {
-        states_after(position, format, start, step).size() <= max_states
-      }
+  claim if succeeds { is_never_over(max_states, format, start, step) }
+  claim if fails TooManyStates { max_states: limit, position } {
+    limit == max_states and is_first_over(limit, position, format, start, step)
   }
 
   var states: List<S> = [start], moves = List<Moves>()
@@ -96,21 +86,34 @@ pub fn Machine.new<S: Key + Copy + Owned>(
       follow_step(moves_there, format, at, layers[at], layers[at + 1], step)
     }
 
-    var numbers = Map<S, State>(), moves_here = Moves()
-    symbols = format.symbols_at(position)
-    for done, symbol in symbols {
-      invariant every each: Char { moves_here.has(each) == symbols[..done].has(each) }
-      invariant is_numbered(numbers) and are_in_range(moves_here, states.size, numbers.size)
-      invariant follow_step(moves_here, format, position, states, numbers.keys(), step)
-
-      value = format.alphabet.find(symbol) else panic("an allowed symbol is in the alphabet")
-      targets = number_all(states, edit numbers, max_states, state => step(state, position, value))
-      moves_here[symbol] = targets else fail TooManyStates { max_states, position }
+    invariant every layer in layers { layer.size <= Size.max_items() }
+    invariant every at in 0..position {
+      layers[at + 1].size <= max_states
+        and are_next_states(layers[at + 1], layers[at], format, at, step)
+        and has_next_states(layers[at + 1], layers[at], format, at, step)
     }
 
+    // If this position is refused, these show that it's the first one over the limit.
+    prove are_reached_within(layers[1..], max_states, format, old start, step)
+    prove states_before(position, layers[1..], old start) == states
+    prove layers[1..].size == position
+      and every layer in layers[1..] { layer.size <= Size.max_items() }
+
+    (moves_here, next_states) = read_position(format, position, states, max_states, step)
+    prove are_next_states(next_states, states, format, position, step)
+    prove has_next_states(next_states, states, format, position, step)
     moves.push(moves_here)
-    states = numbers.keys()
+    states = next_states
     spec layers = layers + [states]
+  }
+
+  prove is_never_over(max_states, format, old start, step) by {
+    prove any reached: List<List<S>> { reached == layers[1..] }
+    prove every reached: List<List<S>> {
+      if reached == layers[1..] {
+        are_reached_within(reached, max_states, format, old start, step)
+      }
+    }
   }
 
   var accepting = Set<State>()
@@ -136,10 +139,64 @@ pub fn Machine.new<S: Key + Copy + Owned>(
       }
     }
   } by {
+    prove every at, symbol in code {
+      machine.moves[at].has(symbol)
+        and leads(
+          machine.moves[at][symbol],
+          layers[at],
+          layers[at + 1],
+          state => step(state, at, machine.format.value_of(symbol)),
+        )
+    }
+
     follows_trace(machine, layers, code, trace, 0, start_state)
   }
 
   machine
+}
+
+// Returns the moves from some states on each symbol that a position allows, and the states that
+// they lead to.
+fn read_position<S: Key + Copy + Owned>(
+  format: Format,
+  position: Size,
+  states: [S],
+  max_states: StateLimit,
+  step: fn(S, Int, Int) -> S,
+) -> (Moves, List<S>) fails TooManyStates {
+  proved require position < format.length()
+  claim if succeeds {
+    (every symbol: Char { result.0.has(symbol) == format.allows_at(position, symbol) })
+      and are_in_range(result.0, states.size, result.1.size)
+      and result.1.size <= max_states
+  }
+
+  claim if succeeds {
+    follow_step(result.0, format, position, states, result.1, step)
+      and are_next_states(result.1, states, format, position, step)
+      and has_next_states(result.1, states, format, position, step)
+  }
+
+  claim if fails TooManyStates { max_states: limit, position: at } {
+    limit == max_states and at == position and is_over(limit, states, format, position, step)
+  }
+
+  var numbers = Map<S, State>(), moves = Moves()
+  symbols = format.symbols_at(position)
+  for done, symbol in symbols {
+    invariant every each: Char { moves.has(each) == symbols[..done].has(each) }
+    invariant is_numbered(numbers) and are_in_range(moves, states.size, numbers.size)
+    invariant numbers.size <= max_states
+    invariant follow_step(moves, format, position, states, numbers.keys(), step)
+    invariant are_next_states(numbers.keys(), states, format, position, step)
+
+    value = format.alphabet.find(symbol) else panic("an allowed symbol is in the alphabet")
+    targets = number_all(states, edit numbers, max_states, state => step(state, position, value))
+    prove are_next_states(numbers.keys(), states, format, position, step)
+    moves[symbol] = targets else fail TooManyStates { max_states, position }
+  }
+
+  (moves, numbers.keys())
 }
 
 // Returns the number of the state that each state leads to, and numbers those that are new. Returns
@@ -150,7 +207,12 @@ fn number_all<S: Key + Copy + Owned>(
   max_states: StateLimit,
   step: fn(S) -> S,
 ) -> List<State>? {
-  proved require is_numbered(numbers)
+  proved require is_numbered(numbers) and numbers.size <= max_states
+  claim (result is none) == (numbers.size > max_states)
+  claim every found in numbers.keys() {
+    (old numbers).keys().has(found) or any state in states { found == step(state) }
+  }
+
   claim is_numbered(numbers) and (old numbers).keys().is_prefix_of(numbers.keys())
   claim if result is some(targets) {
     targets.size == states.size and every target in targets { target < numbers.size }
@@ -162,6 +224,10 @@ fn number_all<S: Key + Copy + Owned>(
   for done, state in states {
     invariant is_numbered(numbers) and (old numbers).keys().is_prefix_of(numbers.keys())
     invariant leads(targets, states[..done], numbers.keys(), step)
+    invariant numbers.size <= max_states
+    invariant every found in numbers.keys() {
+      (old numbers).keys().has(found) or any each in states { found == step(each) }
+    }
 
     targets.push(numbers.get_or_insert(step(state), numbers.size))
     if numbers.size > max_states { return none }
@@ -246,21 +312,107 @@ spec fn is_trace<S: Key>(
   }
 }
 
-// The states that can be reached just after the symbol at a position is read.
-spec fn states_after<S: Key>(
+// Whether `step` reaches no more than `limit` states at any position.
+spec fn is_never_over<S: Key>(
+  limit: Int,
+  format: Format,
+  start: S,
+  step: fn(S, Int, Int) -> S,
+) -> Bool {
+  opaque
+
+  any reached: List<List<S>> {
+    reached.size == format.length() and are_reached_within(reached, limit, format, start, step)
+  }
+}
+
+// Whether `step` reaches more than `limit` states at this position, and at none before it.
+spec fn is_first_over<S: Key>(
+  limit: Int,
   position: Int,
   format: Format,
   start: S,
   step: fn(S, Int, Int) -> S,
-) -> SpecSet<S> {
-  require position < format.length()
-  decreases position + 1
+) -> Bool {
+  opaque
 
-  if position < 0 { return SpecSet.of([start]) }
-  before = states_after(position - 1, format, start, step).keys()
-  SpecSet.of(format.symbols_at(position).flat_map(symbol => {
-    before.map(state => step(state, position, format.value_of(symbol)))
-  }))
+  0 <= position < format.length() and any reached: List<List<S>> {
+    reached.size == position
+      and are_reached_within(reached, limit, format, start, step)
+      and is_over(limit, states_before(position, reached, start), format, position, step)
+  }
+}
+
+// Whether the symbols that a position allows lead from these states to more than `limit`.
+spec fn is_over<S: Key>(
+  limit: Int,
+  before: [S],
+  format: Format,
+  position: Size,
+  step: fn(S, Int, Int) -> S,
+) -> Bool {
+  opaque
+
+  any next: List<S> {
+    next.size > limit and are_next_states(next, before, format, position, step)
+  }
+}
+
+// Whether these are just the states that `step` reaches after each of the first few positions, and
+// none of those has more than `limit`.
+spec fn are_reached_within<S: Key>(
+  reached: [List<S>],
+  limit: Int,
+  format: Format,
+  start: S,
+  step: fn(S, Int, Int) -> S,
+) -> Bool {
+  opaque
+
+  reached.size <= format.length() and every position in 0..reached.size {
+    before = states_before(position, reached, start)
+    reached[position].size <= limit
+      and are_next_states(reached[position], before, format, position, step)
+      and has_next_states(reached[position], before, format, position, step)
+  }
+}
+
+// The states that the symbol at a position is read in.
+spec fn states_before<S: Key>(position: Int, reached: [List<S>], start: S) -> [S] {
+  if position == 0 { [start] } else { reached[position - 1] }
+}
+
+// Whether the states in `next` are all different, and an allowed symbol leads to each from
+// `before`.
+spec fn are_next_states<S: Key>(
+  next: [S],
+  before: [S],
+  format: Format,
+  position: Size,
+  step: fn(S, Int, Int) -> S,
+) -> Bool {
+  opaque
+
+  next.all_distinct(state => state) and every state in next {
+    any symbol in format.symbols_at(position) {
+      any from in before { state == step(from, position, format.value_of(symbol)) }
+    }
+  }
+}
+
+// Whether `next` has each state that an allowed symbol leads to from `before`.
+spec fn has_next_states<S: Key>(
+  next: [S],
+  before: [S],
+  format: Format,
+  position: Size,
+  step: fn(S, Int, Int) -> S,
+) -> Bool {
+  opaque
+
+  every symbol in format.symbols_at(position) {
+    every from in before { next.has(step(from, position, format.value_of(symbol))) }
+  }
 }
 
 pub spec fn Machine.valid_codes(self) -> [[Char]] {
