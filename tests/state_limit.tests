@@ -47,6 +47,16 @@ test "only the symbols that a position allows lead to states" {
   expect checkdigit.count(machine).basis == :all_codes(Nat.from_u64(143))
 }
 
+test "the limit counts states that aren't numbers, and those that no valid code passes through" {
+  expect Machine.new(
+    Format.new("ab", 4),
+    start: (0, Text()),
+    step: ((_, read), position, value) => (position, "{read}{value}"),
+    accepts: _ => false,
+    max_states: 4,
+  ) fails TooManyStates { max_states: 4, position: 2 }
+}
+
 test "Luhn's report is the same with a limit of 10" {
   limited = checkdigit.count(schemes.luhn(16, max_states: 10))
   by_default = checkdigit.count(schemes.luhn(16))
