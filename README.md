@@ -66,7 +66,7 @@ A rate is the share that's caught, where each mistake counts once for each valid
 |-|-|
 | `Format.new(alphabet, length, look_alikes)` | Describes the codes. A symbol's value is its index in the alphabet. |
 | `format.allowing(symbols, first, last)` | Sets the symbols of some positions, in place of any that were set before. An ISBN-10 is `Format.new("0123456789X", 10).allowing("0123456789", first: 0, last: 8)`. |
-| `Machine.new(format, start, step, accepts)` | Builds a machine, whose state is a number, a tuple or any other key. `machine.is_valid(code)` runs it. |
+| `Machine.new(format, start, step, accepts, max_states)` | Builds a machine, whose state is a number, a tuple or any other key. It fails if a position has more than `max_states` (2,000). `machine.is_valid(code)` runs it. |
 | `count(machine, widest_gap)` | Returns an exact report. It fails if no code is valid. |
 | `estimate(format, is_valid, widest_gap, sampling)` | Draws valid codes at random, and makes every mistake in each. `Sampling` sets how many `codes` (1,000), the `seed`, and `max_draws` (a million), the number of invalid codes in a row after which it fails. |
 | `report.rates()`, `report.rates_of(kind)` | Each kind's `overall` figure, and its figures `by_position`. |
@@ -75,8 +75,17 @@ A rate is the share that's caught, where each mistake counts once for each valid
 
 A figure is `:exact(tally)` or `:estimate(tally)`, so you have to match on its label to reach `tally.caught`, `tally.missed` or `tally.detection_rate()`. The counts are `big.Nat`s, which don't overflow. A sample can overlook a rare miss, so "est. 100.00%" only says that none was found.
 
+## How large a machine can be
+A machine may have 2,000 states at each position. Those are the different states that can be reached just after the symbol there is read, using only symbols that the format allows, whether or not a valid code passes through them. With more, `Machine.new` fails at once with `TooManyStates { max_states, position }`, for the first position that's over. Sixteen digits with the step `state * 10 + digit`, which forgets its modulus, give this:
+```text
+the states at position 3 are over the limit of 2000: reduce the state at each step, raise max_states, or use estimate
+```
+To raise the limit, pass another to `Machine.new`, as in `max_states: 10_000`. It has to be at least 1.
+
+**A machine under the limit can still be costly.** Sixteen digits with the step `(state * 10 + digit) % 1999` have 1,999 states. Counting them takes 0.6 s and 15 MB if one state is accepted, but 32 s and 1.9 GB if every seventh is. With every second, it had taken over 6 GB when it was stopped at 100 s.
+
 Luhn's check on 16 digits is counted in about 10 ms, and 34 letters and digits with 97 states in about 3 s. Nothing limits the time or memory that `count` takes, so use `estimate` where these add up to too much:
-- **States.** Both grow with their number, or at worst with its square. So reduce a sum by its modulus at each step.
+- **States.** Both grow with their number, or at worst with its square, as when many are accepted. So reduce a sum by its modulus at each step.
 - **Symbols.** Twice as many take about eight times as long.
 - **Gaps.** Each width takes about as long as the first, if a symbol's weight depends only on its position. If not, the wider ones can take far longer. An IBAN reads a letter as two digits, and takes 3 s with a `widest_gap` of 1, 20 s with 2, and two minutes with 3.
 
@@ -89,19 +98,21 @@ Luhn's check on 16 digits is counted in about 10 ms, and 34 letters and digits w
 - **A miss is never shown as 100%.** It counts in its own figure, its position's and the overall one. None of those has a detection rate of 1, or "100" in its text or its cell in the table.
 - **`confusable_pairs` loses nothing.** Each miss is there, or else its reverse or a look-alike or substitution of the same symbols at that position is. No two pairs repeat each other, and they're in order.
 - **A machine is the scheme that you described.** A format has the symbols, length and look-alikes that it was given. A machine accepts just the codes that fit it and that `step` and `accepts` pass, and `is_valid` never panics.
+- **A machine is refused just if a position has more states than its limit,** and the failure gives that limit and the first such position. All of the above holds whatever the limit is, so it changes no figure.
 
 **Where the proofs stop:**
 - They're about calls that return. That `count` and `estimate` don't panic is only tested, and nothing limits their time or memory.
 - A proof about a closure covers those that this package passes, so proved.stet passes tables and ports that can answer in any way. An estimate's label, and that it covers each mistake, are proved for any validator. Its counts and the validity of its codes are proved for one that has no effects.
-- That a machine follows its `step` is proved where the states are Ints, and `step` and `accepts` have no effects. The counts are proved for any machine.
+- That a machine follows its `step`, and when it's refused, are proved where the states are Ints, and `step` and `accepts` have no effects. The counts are proved for any machine.
 - They take the claims of Stet's `big`, `random` and std as given.
 
-**Checked at run time:** that a `Mistake` which you build has two different symbols, and the indexes and sums that the compiler couldn't prove safe. A failure panics.
+**Checked at run time:** that a `Mistake` which you build has two different symbols, that `max_states` is at least 1, and the indexes and sums that the compiler couldn't prove safe. A failure panics.
 
 **Only tested:**
 - That a sample is fair, and when `estimate` gives up. The proofs would allow a sample that repeats one code.
 - Which formats are refused, and that the others aren't.
-- That a machine follows its `step` if its states aren't Ints, such as tuples.
+- That a machine follows its `step`, and when it's refused, if its states aren't Ints, such as tuples.
+- That the limit is 2,000 unless you give one, that `step` isn't called again once it's passed, and that two limits give the same example codes in the same order.
 - The order of `misses`, and that a weighted sum's time grows no faster than `widest_gap`.
 - The value of a `detection_rate`, the digits of a percentage, and the rest of the printed text, such as the table's headings and layout and that no cell is left blank.
 
