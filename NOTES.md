@@ -1,7 +1,7 @@
 # Notes
 
 ## Open questions about the spec
-None.
+- The ticket on rankings shows a kind that's left out, and a score that covers nothing, as "n/a". Where that comes from a sample, I print "est. n/a", as a report does, since another sample might have such a mistake (rules 2 and 9). A swap that's too wide for the code is plain "n/a" in any row. Is that what you want?
 
 ## Rules that must always hold
 1. When my scheme is a state machine, each count is what I'd get by trying every mistake on every valid code, however many codes there are.
@@ -11,6 +11,9 @@ None.
 5. I'm never shown 100% for mistakes of which one was missed.
 6. A scheme is refused for its size exactly when some position has more states than my limit, and I'm told the first such position.
 7. The limit never changes a figure: any two limits that let a machine be built give the same report.
+8. Of two schemes that have scores, one ranks above the other exactly when its unrounded score is higher, however slightly.
+9. A score or rank that depends on a sample is always labeled as an estimate.
+10. A score is 100% only if no mistake that it covers was missed.
 
 ## Other rules
 - A doubled-symbol error is the twin error, as in 33 for 44. Typing a symbol twice isn't examined, since the length always catches it, and 122 for 112 is a substitution.
@@ -24,3 +27,7 @@ None.
 - A substitution or a doubled-symbol error only types symbols that its positions allow, so that a narrow position doesn't flatter the scheme. A swap or a look-alike may put a character where it isn't allowed, and that counts as caught.
 - Percentages are rounded down to two places. Where no mistake of a kind can be made, the rate is "n/a", and not 100%.
 - A scheme with no valid code is refused, and gets no report.
+- The order in which I list a mix's kinds doesn't matter. A ranking's heading and columns, and the kinds that a score left out, are in the order of a report's columns, and have no kind that weighs 0.
+- A mix with several faults is refused for the first one in my list. A ranking is refused for a repeated name before any report is scored.
+- Two names are the same only if their text is, so "Luhn" and "luhn" differ.
+- An estimated rank prints as "est. 1". A scheme with no weakest kind has "none" in that column.
