@@ -9,6 +9,7 @@ import ./mistakes
 import ./paired_states
 import ./report
 import ./sampling as sampler
+import ./well_known
 
 pub type Format = formats.Format
 pub type FormatError = formats.FormatError
@@ -84,4 +85,19 @@ pub fn estimate<E>(
   }
 
   sampler.estimate(format, is_valid, widest_gap, sampling)
+}
+
+// These three are ready-made schemes to compare with. Each has `length` decimal digits, of which
+// the last is the check digit. `look_alikes` is as for `Format.new`.
+
+pub fn luhn(length: Int, look_alikes: [Text] = []) -> Machine fails FormatError {
+  well_known.luhn(length, look_alikes)
+}
+
+pub fn verhoeff(length: Int, look_alikes: [Text] = []) -> Machine fails FormatError {
+  well_known.verhoeff(length, look_alikes)
+}
+
+pub fn damm(length: Int, look_alikes: [Text] = []) -> Machine fails FormatError {
+  well_known.damm(length, look_alikes)
 }
