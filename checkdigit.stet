@@ -6,6 +6,7 @@ import ./figures
 import ./format as formats
 import ./machine
 import ./mistakes
+import ./mix as mixes
 import ./paired_states
 import ./report
 import ./sampling as sampler
@@ -34,6 +35,9 @@ pub type NoValidCodes = paired_states.NoValidCodes
 pub type Sampling = sampler.Sampling
 pub type Count = sampler.Count
 pub type ValidCodesTooRare = sampler.ValidCodesTooRare
+
+pub type Mix = mixes.Mix
+pub type MixError = mixes.MixError
 
 // Counts every mistake in every valid code, exactly. Swaps are examined across each gap of up to
 // `widest_gap` symbols.

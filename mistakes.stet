@@ -32,6 +32,17 @@ pub fn Kind.span(self) -> Int {
   }
 }
 
+// A key that sorts kinds as a report's columns are.
+internal fn Kind.column_order(self) -> (Int, Int) {
+  match self {
+    :substitution => (0, 0)
+    :look_alike => (1, 0)
+    :neighbor_swap => (2, 0)
+    :gap_swap(gap) => (3, gap)
+    :doubled => (4, 0)
+  }
+}
+
 // One symbol that was typed in place of another.
 internal data Change { position: Size, intended: Char, typed: Char }
 
