@@ -10,6 +10,7 @@ import ./mix as mixes
 import ./paired_states
 import ./report
 import ./sampling as sampler
+import ./scoring
 import ./well_known
 
 pub type Format = formats.Format
@@ -38,6 +39,10 @@ pub type ValidCodesTooRare = sampler.ValidCodesTooRare
 
 pub type Mix = mixes.Mix
 pub type MixError = mixes.MixError
+
+pub type Score = scoring.Score
+pub type ScoreValue = scoring.ScoreValue
+pub type NotExamined = scoring.NotExamined
 
 // Counts every mistake in every valid code, exactly. Swaps are examined across each gap of up to
 // `widest_gap` symbols.
@@ -89,6 +94,12 @@ pub fn estimate<E>(
   }
 
   sampler.estimate(format, is_valid, widest_gap, sampling)
+}
+
+// Returns the mean of a report's overall rates, weighted by the mix. It fails if a swap that has a
+// weight fits in the code, but is wider than any that the report examined.
+pub fn score(report: Report, mix: Mix = Mix.usual()) -> Score fails NotExamined {
+  scoring.score(report, mix)
 }
 
 // These three are ready-made schemes to compare with. Each has `length` decimal digits, of which

@@ -21,6 +21,10 @@ internal fn Tally.plus(self, other: Tally) -> Tally {
   Tally { caught: @caught.add(other.caught), missed: @missed.add(other.missed) }
 }
 
+internal fn Tally.times(self, factor: Nat) -> Tally {
+  Tally { caught: @caught.mul(factor), missed: @missed.mul(factor) }
+}
+
 // Returns the detection rate in hundredths of a percent, rounded down.
 fn Tally.basis_points(self) -> u64? {
   claim (result is none) == (@caught.is_zero() and @missed.is_zero())

@@ -19,7 +19,7 @@ pub Basis is Shown {
   }
 }
 
-fn Basis.label(self, take tally: Tally) -> Figure {
+internal fn Basis.label(self, take tally: Tally) -> Figure {
   match self {
     :all_codes(_) => :exact(tally)
     :sample(_) => :estimate(tally)
@@ -55,7 +55,7 @@ pub spec fn Miss.outcome(self) -> Outcome {
 
 pub type Report {
   pub readonly basis: Basis,
-  length: Size,
+  internal readonly length: Size,
   // For each kind, a tally at each position where it can start.
   tallies: Map<Kind, List<Tally>>,
   // These are in order of kind, and then of position.

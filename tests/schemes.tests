@@ -64,3 +64,13 @@ pub fn mod_97(length: Int) -> Machine {
     accepts: rest => rest == 1,
   )
 }
+
+// The digits' weights repeat from the left, and the sum has to be a multiple of 10.
+pub fn weighted_sum(length: Int, weights: [Int]) -> Machine {
+  Machine.new(
+    Format.new(digits, length),
+    start: 0,
+    step: (sum, position, digit) => (sum + digit * weights[position % weights.size]) % 10,
+    accepts: sum => sum == 0,
+  )
+}
