@@ -42,6 +42,7 @@ pub type MixError = mixes.MixError
 
 pub type Score = scoring.Score
 pub type ScoreValue = scoring.ScoreValue
+pub type Weakest = scoring.Weakest
 pub type NotExamined = scoring.NotExamined
 
 // Counts every mistake in every valid code, exactly. Swaps are examined across each gap of up to

@@ -3,7 +3,7 @@ import big { Nat }
 import ./figures { Figure, Tally }
 import ./mistakes { Kind }
 import ./mix { Mix }
-import ./report { Report }
+import ./report { Miss, Report }
 
 // The narrowest swap that has a weight and fits in the code, but that the report didn't examine.
 pub data NotExamined { kind: Kind }
@@ -20,12 +20,17 @@ internal data Term { kind: Kind, weight: Int, rate: Figure }
 // A kind is left out of the mean if no mistake of it can be made.
 fn Term.is_left_out(self) -> Bool { @rate.tally().total().is_zero() }
 
+// The kind that costs a score the most, and its miss that's missed in the most codes.
+pub data Weakest { kind: Kind, miss: Miss }
+
 pub type Score {
   // The mean as an exact fraction, so that it's rounded and labeled just as a rate is. It's private
   // because its two parts aren't counts of anything.
   mean: Figure,
   // One for each kind that has a weight, in the order of a report's columns.
   internal readonly terms: List<Term>,
+  // This is none if nothing that the score covers was missed.
+  pub readonly weakest: Weakest?,
 }
 
 // Shows the score as a rate, as in "98.80%", "est. 98.80%" or "n/a".
@@ -60,7 +65,8 @@ internal fn score(report: Report, mix: Mix) -> Score fails NotExamined {
     })
   }
 
-  Score { mean: report.basis.label(weighted_mean(terms)), terms }
+  weakest = weakest_kind(terms).map(kind => Weakest { kind, miss: commonest_miss(report, kind) })
+  Score { mean: report.basis.label(weighted_mean(terms)), terms, weakest }
 }
 
 // Returns none for a swap that fits in the code and wasn't examined.
@@ -84,4 +90,38 @@ fn weighted_mean(terms: [Term]) -> Tally {
   }
 
   sum
+}
+
+// Returns the first kind whose weight times its missed share is largest, unless that's 0.
+fn weakest_kind(terms: [Term]) -> Kind? {
+  var weakest: Term? = none
+  for term in terms {
+    if term.rate.tally().missed.is_zero() { continue }
+    if weakest is some(earlier) and not term.costs_more_than(earlier) { continue }
+    weakest = term
+  }
+
+  weakest?.kind
+}
+
+fn Term.costs_more_than(self, other: Term) -> Bool {
+  ours = @rate.tally().missed.mul(Nat.from_u64(u64(@weight)))
+  theirs = other.rate.tally().missed.mul(Nat.from_u64(u64(other.weight)))
+  ours.mul(other.rate.tally().total()).compare(theirs.mul(@rate.tally().total())) > 0
+}
+
+// Returns the first of a kind's misses that's missed in the most codes.
+fn commonest_miss(report: Report, kind: Kind) -> Miss {
+  var commonest: Miss? = none
+  for miss in report.misses {
+    if miss.mistake.kind != kind { continue }
+    if commonest is some(earlier) and not is_commoner(miss, earlier) { continue }
+    commonest = miss
+  }
+
+  commonest else panic("a report lists each mistake that it counts as missed")
+}
+
+fn is_commoner(a: Miss, b: Miss) -> Bool {
+  a.figure.tally().missed.compare(b.figure.tally().missed) > 0
 }

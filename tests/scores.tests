@@ -1,6 +1,5 @@
-import checkdigit {
-  Format, Kind, Machine, Mix, NotExamined, Sampling, count, estimate, luhn, score,
-}
+import big { Nat }
+import checkdigit { Format, Kind, Mix, NotExamined, Sampling, count, damm, estimate, luhn, score }
 import ./schemes { digits, weighted_sum }
 
 test "a score is the weighted mean of the unrounded rates" {
@@ -62,4 +61,31 @@ test "a sample's score is an estimate, even if it's n/a" {
   expect "{sampled}" == "est. 100.00%" and sampled.value() == :estimate(1.0)
   expect sampled.left_out() == [:neighbor_swap, :gap_swap(1)]
   expect "{score(report, Mix.new([(:neighbor_swap, 1)]))}" == "est. n/a"
+}
+
+test "the weakest kind has the largest weight times missed share" {
+  // Luhn misses every swap across 1, and one neighbor swap in 45.
+  report = count(luhn(10))
+  expect score(report, Mix.new([(:neighbor_swap, 44), (:gap_swap(1), 1)])).weakest?.kind
+    == :gap_swap(1)
+  expect score(report, Mix.new([(:neighbor_swap, each(45, 46)), (:gap_swap(1), 1)])).weakest?.kind
+    == :neighbor_swap
+}
+
+test "on a tie, the weakest kind is the earliest column, and its miss is the first listed" {
+  report = count(weighted_sum(4, [1]))
+  mix = Mix.new([(:gap_swap(1), 1), (:neighbor_swap, 1), (:substitution, 2)])
+  weakest = score(report, mix).weakest else panic("a plain sum misses every swap")
+  expect weakest.kind == :neighbor_swap and weakest.miss == report.misses[0]
+}
+
+test "the weakest kind comes with its miss that's missed in the most codes" {
+  weakest = score(count(damm(10))).weakest else panic("Damm misses some swaps across 1")
+  expect weakest.kind == :gap_swap(1) and "{weakest.miss.mistake}" == "5_9 as 9_5 at position 7"
+  expect weakest.miss.figure is :exact(tally) and tally.missed == Nat.from_u64(6_000_000)
+}
+
+test "there's no weakest kind if nothing that the score covers was missed" {
+  expect score(count(luhn(10)), Mix.new([(:substitution, 1), (:doubled, 0)])).weakest is none
+  expect score(count(luhn(1)), Mix.new([(:neighbor_swap, 1)])).weakest is none
 }
