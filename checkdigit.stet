@@ -8,6 +8,7 @@ import ./machine
 import ./mistakes
 import ./mix as mixes
 import ./paired_states
+import ./ranking
 import ./report
 import ./sampling as sampler
 import ./scoring
@@ -44,6 +45,11 @@ pub type Score = scoring.Score
 pub type ScoreValue = scoring.ScoreValue
 pub type Weakest = scoring.Weakest
 pub type NotExamined = scoring.NotExamined
+
+pub type Ranking = ranking.Ranking
+pub type Standing = ranking.Standing
+pub type Rank = ranking.Rank
+pub type RankingError = ranking.RankingError
 
 // Counts every mistake in every valid code, exactly. Swaps are examined across each gap of up to
 // `widest_gap` symbols.
@@ -101,6 +107,12 @@ pub fn estimate<E>(
 // weight fits in the code, but is wider than any that the report examined.
 pub fn score(report: Report, mix: Mix = Mix.usual()) -> Score fails NotExamined {
   scoring.score(report, mix)
+}
+
+// Scores each report, and returns them best first. Each needs a name of its own.
+pub fn rank(take reports: List<(Text, Report)>, mix: Mix = Mix.usual()) -> Ranking
+    fails RankingError {
+  ranking.rank(reports, mix)
 }
 
 // These three are ready-made schemes to compare with. Each has `length` decimal digits, of which

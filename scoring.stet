@@ -54,6 +54,14 @@ pub fn Score.left_out(self) -> List<Kind> {
   @terms.filter(term => term.is_left_out()).map(term => term.kind)
 }
 
+// Compares the unrounded scores. Any score is better than "n/a".
+internal fn Score.is_better_than(self, other: Score) -> Bool {
+  ours = @mean.tally()
+  theirs = other.mean.tally()
+  if theirs.total().is_zero() { return not ours.total().is_zero() }
+  ours.caught.mul(theirs.total()).compare(theirs.caught.mul(ours.total())) > 0
+}
+
 internal fn score(report: Report, mix: Mix) -> Score fails NotExamined {
   // A mix has its swaps in order of width, so a failure names the narrowest.
   var terms = List<Term>()

@@ -1,0 +1,111 @@
+import checkdigit {
+  Format, Machine, Mix, Ranking, RankingError, Report, Sampling, count, damm, estimate, luhn, rank,
+  verhoeff,
+}
+import ./schemes { digits, weighted_sum }
+
+fn summary(ranking: Ranking) -> List<Text> {
+  ranking.standings.map(standing => "{standing.rank} {standing.name} {standing.score}")
+}
+
+fn four_schemes() -> List<(Text, Report)> {
+  [
+    ("1-3", count(weighted_sum(10, [1, 3]))),
+    ("Luhn", count(luhn(10))),
+    ("Damm", count(damm(10))),
+    ("Verhoeff", count(verhoeff(10))),
+  ]
+}
+
+test "schemes come back best first" {
+  ranking = rank(four_schemes())
+  expect summary(ranking) == ["1 Verhoeff 99.92%", "2 Damm 99.85%", "3 Luhn 98.80%", "4 1-3 97.77%"]
+  expect ranking.standings.all(standing => standing.rank is :exact(_))
+  expect ranking.standings.map(standing => standing.score.weakest?.kind)
+    == [:gap_swap(1), :gap_swap(1), :gap_swap(1), :neighbor_swap]
+  expect ranking.standings[2].report.rates() == count(luhn(10)).rates()
+}
+
+test "equal scores share a rank and stay in my order, and the next rank skips" {
+  ranking = rank(four_schemes(), Mix.new([(:neighbor_swap, 1), (:doubled, 0)]))
+  expect summary(ranking)
+    == ["1 Damm 100.00%", "1 Verhoeff 100.00%", "3 Luhn 97.77%", "4 1-3 88.88%"]
+  expect ranking.standings.map(standing => standing.score.weakest is none)
+    == [true, true, false, false]
+}
+
+// Accepts the numbers that leave 1 when divided by 97, and perhaps the one that's all zeros.
+fn mod_97(length: Int, accepts_zeros: Bool) -> Report {
+  count(
+    Machine.new(
+      Format.new(digits, length),
+      start: (0, true),
+      step: ((rest, is_zero), _, digit) => ((rest * 10 + digit) % 97, is_zero and digit == 0),
+      accepts: ((rest, is_zero)) => rest == 1 or (is_zero and accepts_zeros),
+    )
+  )
+}
+
+test "a difference that no float could hold decides a rank" {
+  ranking = rank([("A", mod_97(24, true)), ("B", mod_97(25, true)), ("C", mod_97(24, false))])
+  expect summary(ranking) == ["1 C 100.00%", "2 B 99.99%", "3 A 99.99%"]
+  expect ranking.standings[1].score.value() == ranking.standings[2].score.value()
+}
+
+test "a score of n/a comes after even 0%" {
+  ranking = rank(
+    [("Luhn 1", count(luhn(1))), ("sum", count(weighted_sum(2, [1]))), ("Luhn 2", count(luhn(2)))],
+    Mix.new([(:neighbor_swap, 1)]),
+  )
+
+  expect summary(ranking) == ["1 Luhn 2 100.00%", "2 sum 0.00%", "3 Luhn 1 n/a"]
+  expect ranking.standings[2].score.left_out() == [:neighbor_swap]
+}
+
+test "scores of n/a are equals" {
+  mix = Mix.new([(:neighbor_swap, 1)])
+  short = count(luhn(1))
+  expect summary(rank([("b", short), ("a", short)], mix)) == ["1 b n/a", "1 a n/a"]
+  expect summary(rank([("b", short), ("c", count(luhn(2))), ("a", short)], mix))
+    == ["1 c 100.00%", "2 b n/a", "2 a n/a"]
+}
+
+test "a ranking fails at the first report that can't be scored" {
+  mix = Mix.new([(:substitution, 1), (:gap_swap(2), 1)])
+  three = ("three", count(luhn(3)))
+  expect rank(
+    [three, ("four", count(luhn(4))), ("five", count(luhn(5)))],
+    mix,
+  ) fails RankingError.not_examined("four", :gap_swap(2))
+
+  ranking = rank([three, ("four", count(luhn(4), widest_gap: 2))], mix)
+  expect summary(ranking) == ["1 three 100.00%", "2 four 98.88%"]
+  expect ranking.standings.map(standing => standing.score.left_out()) == [[:gap_swap(2)], []]
+}
+
+test "a ranking is refused if there's no report, or a name repeats" {
+  expect rank([]) fails RankingError.no_reports
+
+  report = count(luhn(3), widest_gap: each(0, 1))
+  expect rank([
+    ("Luhn", report),
+    ("luhn", report),
+    ("Luhn", report),
+  ]) fails RankingError.repeated_name("Luhn")
+}
+
+fn sampled_and_counted() -> List<(Text, Report)> {
+  scheme = luhn(10)
+  sampled =
+    estimate(scheme.format, code => scheme.is_valid(code), sampling: Sampling { codes: 1000 })
+  [("Luhn", sampled), ("Verhoeff", count(verhoeff(10)))]
+}
+
+test "one sample makes every rank an estimate, and a counted score stays exact" {
+  [first, second] = rank(sampled_and_counted()).standings else panic("two were given")
+  expect first.name == "Verhoeff" and first.rank == :estimate(1)
+  expect "{first.score}" == "99.92%" and first.score.value() is some(:exact(_))
+  expect second.name == "Luhn" and second.rank == :estimate(2)
+  expect "{second.score}".starts_with("est. ")
+  expect second.score.value() is some(:estimate(share)) and 0.986 < share < 0.99
+}
