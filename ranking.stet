@@ -1,4 +1,5 @@
 // Puts schemes in order of their scores.
+import unicode
 import ./mistakes { Kind }
 import ./mix { Mix }
 import ./report { Report }
@@ -38,6 +39,34 @@ pub type Ranking {
   pub readonly mix: Mix,
   // The best is first. Equal scores share a rank, and are in the order in which they were given.
   pub readonly standings: List<Standing>,
+}
+
+// Shows a table with a row for each scheme, and a column for each kind that has a weight.
+pub Ranking is Shown {
+  fn text(self) -> Text {
+    label = if @standings.any(standing => standing.rank is :estimate(_)) {
+      "estimated"
+    } else {
+      "exact"
+    }
+
+    kinds = @mix.weights.map(((kind, _)) => "{kind}")
+    var rows: List<List<Text>> = [["rank", "name", "score"] + kinds + ["weakest kind"]]
+    for standing in @standings { rows.push(standing.cells()) }
+
+    // The name and the weakest kind are words, and the rest are figures.
+    var alignments = List.filled(rows[0].size, unicode.Align.right)
+    alignments[1] = :left
+    alignments[alignments.size - 1] = :left
+    "Ranks are {label}, for the mix ({@mix})\n{unicode.format_table(rows, alignments).trim_end()}"
+  }
+}
+
+fn Standing.cells(self) -> List<Text> {
+  var cells: List<Text> = [@rank.text(), @name, @score.text()]
+  for term in @score.terms { cells.push(term.rate.text()) }
+  cells.push(if @score.weakest is some(weakest) { "{weakest.kind}" } else { "none" })
+  cells
 }
 
 data Entry { name: Text, score: Score, report: Report }

@@ -102,10 +102,56 @@ fn sampled_and_counted() -> List<(Text, Report)> {
 }
 
 test "one sample makes every rank an estimate, and a counted score stays exact" {
-  [first, second] = rank(sampled_and_counted()).standings else panic("two were given")
+  ranking = rank(sampled_and_counted())
+  expect "{ranking}".starts_with("Ranks are estimated")
+
+  [first, second] = ranking.standings else panic("two were given")
   expect first.name == "Verhoeff" and first.rank == :estimate(1)
   expect "{first.score}" == "99.92%" and first.score.value() is some(:exact(_))
   expect second.name == "Luhn" and second.rank == :estimate(2)
   expect "{second.score}".starts_with("est. ")
   expect second.score.value() is some(:estimate(share)) and 0.986 < share < 0.99
+}
+
+test "a ranking is shown as a table" {
+  expect "{rank(four_schemes())}" == """
+    Ranks are exact, for the mix (substitution: 7905, neighbor swap: 1021, swap across 1: 82, doubled symbol: 55)
+    rank  name       score  substitution  neighbor swap  swap across 1  doubled symbol  weakest kind
+       1  Verhoeff  99.92%       100.00%        100.00%         94.22%          95.55%  swap across 1
+       2  Damm      99.85%       100.00%        100.00%         89.87%          90.96%  swap across 1
+       3  Luhn      98.80%       100.00%         97.77%          0.00%          93.33%  swap across 1
+       4  1-3       97.77%       100.00%         88.88%          0.00%          88.88%  neighbor swap
+    """
+}
+
+test "the table has a column for just the kinds that weigh more than 0" {
+  expect "{rank(four_schemes(), Mix.new([(:neighbor_swap, 1), (:doubled, 0)]))}" == """
+    Ranks are exact, for the mix (neighbor swap: 1)
+    rank  name        score  neighbor swap  weakest kind
+       1  Damm      100.00%        100.00%  none
+       1  Verhoeff  100.00%        100.00%  none
+       3  Luhn       97.77%         97.77%  neighbor swap
+       4  1-3        88.88%         88.88%  neighbor swap
+    """
+}
+
+test "the table labels each estimate, and shows a kind that's left out as n/a" {
+  sampled = estimate(Format.new(digits, 2), code => code == "77")
+  mix = Mix.new([(:gap_swap(1), 1), (:neighbor_swap, 1), (:substitution, 2)])
+  expect "{rank([("sum", count(weighted_sum(2, [1]))), ("77", sampled)], mix)}" == """
+    Ranks are estimated, for the mix (substitution: 2, neighbor swap: 1, swap across 1: 1)
+      rank  name         score  substitution  neighbor swap  swap across 1  weakest kind
+    est. 1  77    est. 100.00%  est. 100.00%       est. n/a            n/a  none
+    est. 2  sum         66.66%       100.00%          0.00%            n/a  neighbor swap
+    """
+}
+
+test "a name can't break the table" {
+  expect "{rank([("two\nlines", count(luhn(3)))])}".lines().size == 3
+}
+
+test "a failure says which report and which kind" {
+  expect "{RankingError.not_examined("Luhn", :gap_swap(2))}"
+    == "Luhn can't be scored, since the swap across 2 has a weight, but wasn't examined: "
+      + "raise widest_gap"
 }
