@@ -71,7 +71,7 @@ fn findings(machine: Machine) -> (Basis, List<Rates>, List<Miss>)? {
   (report.basis, report.rates(), report.misses)
 }
 
-fn machine_of(scheme: Scheme, max_states: StateLimit = 2000) -> Machine {
+pub fn machine_of(scheme: Scheme, max_states: StateLimit = 2000) -> Machine {
   Machine.new(
     format_of(scheme),
     start: 0,
