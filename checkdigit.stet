@@ -106,6 +106,10 @@ pub fn estimate<E>(
 // Returns the mean of a report's overall rates, weighted by the mix. It fails if a swap that has a
 // weight fits in the code, but is wider than any that the report examined.
 pub fn score(report: Report, mix: Mix = Mix.usual()) -> Score fails NotExamined {
+  claim fails == any (kind, _) in mix.weights { scoring.lacks(report, kind) }
+  claim if fails NotExamined { kind } { scoring.is_narrowest_lacking(kind, report, mix) }
+  claim if succeeds { result.is_of(report, mix) }
+
   scoring.score(report, mix)
 }
 

@@ -59,6 +59,7 @@ internal fn Figure.tally(self) -> read Tally {
 // A figure's counts as plain numbers, for claims.
 pub spec fn Figure.caught(self) -> Int { @tally().caught.value() }
 pub spec fn Figure.missed(self) -> Int { @tally().missed.value() }
+pub spec fn Figure.made(self) -> Int { @caught() + @missed() }
 
 // Shows the detection rate, as in "97.77%" or "est. 97.77%".
 pub Figure is Shown {

@@ -17,11 +17,30 @@ pub type Mix {
   // Just the kinds that weigh more than 0, in the order of a report's columns.
   pub readonly weights: List<(Kind, Int)>,
 }
+  claim @weights.size > 0 and every (_, weight) in @weights { weight > 0 }
+  claim every later in 0..@weights.size {
+    every earlier in 0..later {
+      @weights[earlier].0.column_order() < @weights[later].0.column_order()
+    }
+  }
 
 // Gives each kind its weight. One that isn't listed weighs 0.
 pub fn Mix.new(weights: [(Kind, Int)]) -> Mix fails MixError {
+  claim succeeds
+    == (weights.all_distinct(pair => pair.0)
+      and weights.all(pair => pair.1 >= 0)
+      and weights.any(pair => pair.1 > 0))
+
+  claim if succeeds {
+    is_permutation(result.weights, weights.filter(pair => pair.1 > 0))
+  }
+
   var listed = Set<Kind>()
-  for (kind, weight) in weights {
+  for done, (kind, weight) in weights {
+    invariant every each: Kind {
+      listed.has(each) == any at in 0..done { weights[at].0 == each }
+    }
+
     if weight < 0 { fail :negative_weight(kind) }
     if listed.has(kind) { fail :repeated_kind(kind) }
     listed.add(kind)

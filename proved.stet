@@ -1,7 +1,8 @@
 // Rules that span several calls, and the closures that the generic functions are proved with.
-import ./checkdigit { Format, Machine, Mistake, Report, Sampling, StateLimit }
+import ./checkdigit { Format, Machine, Miss, Mistake, Mix, Report, Sampling, StateLimit }
 import ./format { each_code_is_listed_once }
 import ./machine { valid_code_fits }
+import ./scoring { miss_lowers_score }
 
 // The harm to rule out: a mistake turns one valid code into another, and the report doesn't say so.
 // This doesn't rely on the definitions of which mistakes are examined, or of the list of codes.
@@ -29,6 +30,31 @@ pub proof fn no_miss_is_overlooked(
   prove mistake.times_missed(scheme.valid_codes(), each => scheme.passes(each)) > 0
   if checkdigit.count(scheme, widest_gap) returns report {
     prove any outcome in report.outcomes { outcome.mistake == mistake and outcome.missed > 0 }
+  }
+}
+
+// The harm to rule out: a score hides a miss of a kind that has a weight, or passes a sample off as
+// a count. This doesn't rely on the definition of the mean.
+pub proof fn no_score_flatters(report: Report, mix: Mix, miss: Miss, weight: Int) {
+  claim if checkdigit.score(report, mix) returns score {
+    if report.misses.has(miss) and mix.weights.has((miss.mistake.kind, weight)) {
+      not score.text().contains("100")
+        and score.value() != :exact(1.0)
+        and score.value() != :estimate(1.0)
+        and score.weakest is not none
+    }
+  }
+
+  claim if checkdigit.score(report, mix) returns score {
+    if report.basis is :sample(_) {
+      score.text().starts_with("est. ") and score.value() is not some(:exact(_))
+    }
+  }
+
+  if checkdigit.score(report, mix) returns score {
+    if report.misses.has(miss) and mix.weights.has((miss.mistake.kind, weight)) {
+      miss_lowers_score(score, report, mix, miss, weight)
+    }
   }
 }
 

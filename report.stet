@@ -235,6 +235,7 @@ pub fn Report.rates(self) -> List<Rates> {
 pub fn Report.rates_of(self, kind: Kind) -> Rates? {
   claim (result is not none) == @tallies.has(kind)
   claim if result is some(rates) { rates.kind == kind and @gives(rates) }
+  claim if result is some(rates) { @has_overall(kind, rates.overall) }
   claim every miss in @misses {
     if miss.mistake.kind == kind { result is some(rates) and rates.admits(miss) }
   }
@@ -336,6 +337,16 @@ pub spec fn Report.gives(self, rates: Rates) -> Bool {
       figure.caught() == caught_at(@outcomes, rates.kind, position)
         and figure.missed() == missed_at(@outcomes, rates.kind, position)
     }
+}
+
+pub spec fn Report.examines(self, kind: Kind) -> Bool { @tallies.has(kind) }
+
+// Whether this is the report's overall figure for a kind, rightly labeled.
+pub spec fn Report.has_overall(self, kind: Kind, figure: Figure) -> Bool {
+  @tallies.get(kind) is some(tallies)
+    and (figure is :estimate(_)) == (@basis is :sample(_))
+    and figure.caught() == tallies.sum(tally => tally.caught.value())
+    and figure.missed() == tallies.sum(tally => tally.missed.value())
 }
 
 // Whether the report has just the kinds that are examined, each at every position where it fits.

@@ -3,7 +3,9 @@ import big { Nat }
 import ./figures { Figure, Tally }
 import ./mistakes { Kind }
 import ./mix { Mix }
-import ./report { Miss, Report }
+import ./report { Miss, Report, miss_is_in_overall }
+
+part proofs/scoring
 
 // The narrowest swap that has a weight and fits in the code, but that the report didn't examine.
 pub data NotExamined { kind: Kind }
@@ -32,10 +34,17 @@ pub type Score {
   // This is none if nothing that the score covers was missed.
   pub readonly weakest: Weakest?,
 }
+  claim @unrounded() == mean_of(@terms)
+  claim every term in @terms { term.weight > 0 }
 
 // Shows the score as a rate, as in "98.80%", "est. 98.80%" or "n/a".
 pub Score is Shown {
-  fn text(self) -> Text { @mean.text() }
+  fn text(self) -> Text {
+    claim if @is_estimate() { result.starts_with("est. ") }
+    claim if @is_under_100() { not result.contains("100") }
+
+    @mean.text()
+  }
 }
 
 // A share from 0 to 1. As with a Figure, a caller has to match on the label to reach it.
@@ -43,6 +52,9 @@ pub type ScoreValue = exact(F64) | estimate(F64)
 
 // Returns none if the score is "n/a". The number is 1 only if nothing that it covers was missed.
 pub fn Score.value(self) -> ScoreValue? {
+  claim if result is some(value) { (value is :estimate(_)) == @is_estimate() }
+  claim if @is_under_100() { result != :exact(1.0) and result != :estimate(1.0) }
+
   match @mean {
     :exact(tally) => :exact(try tally.detection_rate())
     :estimate(tally) => :estimate(try tally.detection_rate())
@@ -63,9 +75,15 @@ internal fn Score.is_better_than(self, other: Score) -> Bool {
 }
 
 internal fn score(report: Report, mix: Mix) -> Score fails NotExamined {
+  claim fails == any (kind, _) in mix.weights { lacks(report, kind) }
+  claim if fails NotExamined { kind } { is_narrowest_lacking(kind, report, mix) }
+  claim if succeeds { result.is_of(report, mix) }
+
   // A mix has its swaps in order of width, so a failure names the narrowest.
   var terms = List<Term>()
-  for (kind, weight) in mix.weights {
+  for done, (kind, weight) in mix.weights {
+    invariant are_terms_of(terms, report, mix.weights[..done])
+
     terms.push(Term {
       kind,
       weight,
@@ -79,6 +97,9 @@ internal fn score(report: Report, mix: Mix) -> Score fails NotExamined {
 
 // Returns none for a swap that fits in the code and wasn't examined.
 fn overall_rate(report: Report, kind: Kind) -> Figure? {
+  claim (result is none) == lacks(report, kind)
+  claim if result is some(rate) { is_rate_of(rate, report, kind) }
+
   if report.rates_of(kind) is some(rates) { return rates.overall }
 
   // It takes no sample to know that a swap which doesn't fit can't be made.
@@ -87,9 +108,20 @@ fn overall_rate(report: Report, kind: Kind) -> Figure? {
 
 // Returns a tally whose rate is exactly the weighted mean of those that aren't left out.
 fn weighted_mean(terms: [Term]) -> Tally {
+  proved require every term in terms { term.weight > 0 }
+  claim result.caught.value() == mean_of(terms).top
+  claim result.caught.value() + result.missed.value() == mean_of(terms).bottom
+  claim (result.missed.value() > 0) == any term in terms { term.rate.missed() > 0 }
+
   // The weighted shares so far are `sum`'s two parts, each divided by `denominator`.
   var sum = Tally {}, denominator = Nat.from_u64(1)
-  for term in terms {
+  for done, term in terms {
+    invariant sum.caught.value() == weighted_sum(terms[..done]).top
+    invariant denominator.value() == weighted_sum(terms[..done]).bottom and denominator.value() > 0
+    invariant sum.caught.value() + sum.missed.value()
+      == denominator.value() * covered_weight(terms[..done])
+    invariant (sum.missed.value() > 0) == any each in terms[..done] { each.rate.missed() > 0 }
+
     if term.is_left_out() { continue }
     tally = term.rate.tally()
     weight = Nat.from_u64(u64(term.weight))
@@ -102,17 +134,37 @@ fn weighted_mean(terms: [Term]) -> Tally {
 
 // Returns the first kind whose weight times its missed share is largest, unless that's 0.
 fn weakest_kind(terms: [Term]) -> Kind? {
-  var weakest: Term? = none
-  for term in terms {
+  proved require every term in terms { term.weight > 0 }
+  claim (result is none) == every term in terms { term.rate.missed() == 0 }
+  claim if result is some(kind) { is_weakest(kind, terms) }
+
+  var weakest: Int? = none
+  for at, term in terms {
+    invariant if weakest is some(found) {
+      is_first_largest_loss(found, terms[..at])
+    } else {
+      every each in terms[..at] { each.rate.missed() == 0 }
+    }
+
     if term.rate.tally().missed.is_zero() { continue }
-    if weakest is some(earlier) and not term.costs_more_than(earlier) { continue }
-    weakest = term
+    if weakest is some(found) {
+      if not term.costs_more_than(terms[found]) { continue }
+      prove every each in terms[..at] {
+        if each.rate.missed() > 0 { term.loss().exceeds(each.loss()) }
+      } by {
+        fractions_are_ordered(term.loss(), each.loss(), terms[found].loss())
+      }
+    }
+
+    weakest = at
   }
 
-  weakest?.kind
+  terms[try weakest].kind
 }
 
 fn Term.costs_more_than(self, other: Term) -> Bool {
+  claim result == @loss().exceeds(other.loss())
+
   ours = @rate.tally().missed.mul(Nat.from_u64(u64(@weight)))
   theirs = other.rate.tally().missed.mul(Nat.from_u64(u64(other.weight)))
   ours.mul(other.rate.tally().total()).compare(theirs.mul(@rate.tally().total())) > 0
@@ -120,16 +172,134 @@ fn Term.costs_more_than(self, other: Term) -> Bool {
 
 // Returns the first of a kind's misses that's missed in the most codes.
 fn commonest_miss(report: Report, kind: Kind) -> Miss {
-  var commonest: Miss? = none
-  for miss in report.misses {
+  claim is_commonest(result, kind, report.misses)
+
+  var commonest: Int? = none
+  for at, miss in report.misses {
+    invariant if commonest is some(found) {
+      is_first_commonest(found, kind, report.misses[..at])
+    } else {
+      every each in report.misses[..at] { each.mistake.kind != kind }
+    }
+
     if miss.mistake.kind != kind { continue }
-    if commonest is some(earlier) and not is_commoner(miss, earlier) { continue }
-    commonest = miss
+    if commonest is some(found) and not is_commoner(miss, report.misses[found]) { continue }
+    commonest = at
   }
 
-  commonest else panic("a report lists each mistake that it counts as missed")
+  report.misses[commonest else panic("a report lists each mistake that it counts as missed")]
 }
 
 fn is_commoner(a: Miss, b: Miss) -> Bool {
   a.figure.tally().missed.compare(b.figure.tally().missed) > 0
+}
+
+// The claims are written in terms of these definitions.
+
+spec data Fraction { top: Int, bottom: Int }
+
+spec fn Fraction.plus(self, other: Fraction) -> Fraction {
+  Fraction { top: @top * other.bottom + other.top * @bottom, bottom: @bottom * other.bottom }
+}
+
+// This is only meaningful if both bottoms are above 0.
+spec fn Fraction.exceeds(self, other: Fraction) -> Bool {
+  @top * other.bottom > other.top * @bottom
+}
+
+// Adds up each weight times its rate, except where the rate is "n/a".
+spec fn weighted_sum(terms: [Term]) -> Fraction {
+  last = terms.last() else return Fraction { top: 0, bottom: 1 }
+  rest = weighted_sum(terms[..terms.size - 1])
+  if last.rate.made() == 0 { return rest }
+  rest.plus(Fraction { top: last.weight * last.rate.caught(), bottom: last.rate.made() })
+}
+
+spec fn covered_weight(terms: [Term]) -> Int {
+  terms.sum(term => if term.rate.made() == 0 { 0 } else { term.weight })
+}
+
+spec fn mean_of(terms: [Term]) -> Fraction {
+  sum = weighted_sum(terms)
+  Fraction { top: sum.top, bottom: sum.bottom * covered_weight(terms) }
+}
+
+// Its bottom is 0 if the score is "n/a".
+spec fn Score.unrounded(self) -> Fraction { Fraction { top: @mean.caught(), bottom: @mean.made() } }
+
+pub spec fn Score.is_estimate(self) -> Bool { @mean is :estimate(_) }
+
+pub spec fn Score.is_under_100(self) -> Bool { @unrounded().top < @unrounded().bottom }
+
+// Whether this is the score that a mix gives a report.
+pub spec fn Score.is_of(self, report: Report, mix: Mix) -> Bool {
+  @is_estimate() == (report.basis is :sample(_))
+    and are_terms_of(@terms, report, mix.weights)
+    and @is_under_100() == (any term in @terms { term.rate.missed() > 0 })
+    and @is_under_100() == (@weakest is not none)
+    and if @weakest is some(weakest) {
+      is_weakest(weakest.kind, @terms) and is_commonest(weakest.miss, weakest.kind, report.misses)
+    } else {
+      true
+    }
+}
+
+spec fn are_terms_of(terms: [Term], report: Report, weights: [(Kind, Int)]) -> Bool {
+  terms.size == weights.size and every at, term in terms {
+    term.kind == weights[at].0
+      and term.weight == weights[at].1
+      and is_rate_of(term.rate, report, term.kind)
+  }
+}
+
+// A kind that wasn't examined has to be too wide for the code, and then its rate is "n/a".
+spec fn is_rate_of(rate: Figure, report: Report, kind: Kind) -> Bool {
+  if report.examines(kind) { return report.has_overall(kind, rate) }
+  not lacks(report, kind) and rate is :exact(_) and rate.made() == 0
+}
+
+// Whether a kind fits in the report's codes, and wasn't examined.
+pub spec fn lacks(report: Report, kind: Kind) -> Bool {
+  kind.span() < report.length and not report.examines(kind)
+}
+
+pub spec fn is_narrowest_lacking(kind: Kind, report: Report, mix: Mix) -> Bool {
+  lacks(report, kind)
+    and (any (each, _) in mix.weights { each == kind })
+    and every (other, _) in mix.weights {
+      if lacks(report, other) { kind.column_order() <= other.column_order() }
+    }
+}
+
+// A kind's weight times its missed share.
+spec fn Term.loss(self) -> Fraction {
+  Fraction { top: @weight * @rate.missed(), bottom: @rate.made() }
+}
+
+// Whether no kind loses more than this one does, and each earlier one that has a miss loses less.
+spec fn is_weakest(kind: Kind, terms: [Term]) -> Bool {
+  any at, weakest in terms { weakest.kind == kind and is_first_largest_loss(at, terms) }
+}
+
+spec fn is_first_largest_loss(at: Int, terms: [Term]) -> Bool {
+  0 <= at < terms.size and terms[at].rate.missed() > 0 and every other, term in terms {
+    if term.rate.missed() > 0 {
+      not term.loss().exceeds(terms[at].loss())
+        and (other >= at or terms[at].loss().exceeds(term.loss()))
+    }
+  }
+}
+
+// Whether no miss of this kind is missed in more codes, and each earlier one is missed in fewer.
+spec fn is_commonest(miss: Miss, kind: Kind, misses: [Miss]) -> Bool {
+  any at, each in misses { each == miss and is_first_commonest(at, kind, misses) }
+}
+
+spec fn is_first_commonest(at: Int, kind: Kind, misses: [Miss]) -> Bool {
+  0 <= at < misses.size and misses[at].mistake.kind == kind and every other, miss in misses {
+    if miss.mistake.kind == kind {
+      miss.figure.missed() <= misses[at].figure.missed()
+        and (other >= at or miss.figure.missed() < misses[at].figure.missed())
+    }
+  }
 }

@@ -64,3 +64,14 @@ proof fn miss_is_recorded(report: Report, miss: Miss) {
     and miss.figure.missed() > 0
     and report.tallies.has(miss.mistake.kind)
 }
+
+pub proof fn miss_is_in_overall(report: Report, miss: Miss, overall: Figure) {
+  require report.misses.has(miss)
+  claim report.examines(miss.mistake.kind)
+  claim if report.has_overall(miss.mistake.kind, overall) { overall.missed() > 0 }
+
+  miss_is_recorded(report, miss)
+  Mistake { kind, position, .. } = miss.mistake
+  prove missed_at(report.outcomes, kind, position) >= miss.figure.missed()
+  prove report.tallies[kind][position].missed.value() > 0
+}
