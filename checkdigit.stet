@@ -116,6 +116,13 @@ pub fn score(report: Report, mix: Mix = Mix.usual()) -> Score fails NotExamined 
 // Scores each report, and returns them best first. Each needs a name of its own.
 pub fn rank(take reports: List<(Text, Report)>, mix: Mix = Mix.usual()) -> Ranking
     fails RankingError {
+  claim succeeds == ranking.can_be_ranked(reports, mix)
+  claim if fails RankingError.not_examined(name, kind) {
+    ranking.is_first_lacking(name, kind, reports, mix)
+  }
+
+  claim if succeeds { result.is_of(reports, mix) }
+
   ranking.rank(reports, mix)
 }
 

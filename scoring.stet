@@ -68,6 +68,8 @@ pub fn Score.left_out(self) -> List<Kind> {
 
 // Compares the unrounded scores. Any score is better than "n/a".
 internal fn Score.is_better_than(self, other: Score) -> Bool {
+  claim result == @beats(other)
+
   ours = @mean.tally()
   theirs = other.mean.tally()
   if theirs.total().is_zero() { return not ours.total().is_zero() }
@@ -226,6 +228,14 @@ spec fn mean_of(terms: [Term]) -> Fraction {
 
 // Its bottom is 0 if the score is "n/a".
 spec fn Score.unrounded(self) -> Fraction { Fraction { top: @mean.caught(), bottom: @mean.made() } }
+
+// Whether this score is higher than another, however slightly, or only the other is "n/a".
+pub spec fn Score.beats(self, other: Score) -> Bool {
+  opaque
+
+  @unrounded().bottom > 0
+    and (other.unrounded().bottom == 0 or @unrounded().exceeds(other.unrounded()))
+}
 
 pub spec fn Score.is_estimate(self) -> Bool { @mean is :estimate(_) }
 

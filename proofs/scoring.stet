@@ -13,6 +13,15 @@ proof fn fractions_are_ordered(a: Fraction, b: Fraction, c: Fraction) {
   }
 }
 
+pub proof fn scores_are_ordered(a: Score, b: Score, c: Score) {
+  claim not (a.beats(b) and b.beats(a))
+  claim if a.beats(c) { a.beats(b) or b.beats(c) }
+
+  if a.unrounded().bottom > 0 and b.unrounded().bottom > 0 and c.unrounded().bottom > 0 {
+    fractions_are_ordered(a.unrounded(), b.unrounded(), c.unrounded())
+  }
+}
+
 pub proof fn miss_lowers_score(score: Score, report: Report, mix: Mix, miss: Miss, weight: Int) {
   require score.is_of(report, mix)
   require report.misses.has(miss), mix.weights.has((miss.mistake.kind, weight))
