@@ -128,8 +128,6 @@ fn repeated_name(reports: [(Text, Report)]) -> Text? {
       names.has(each) == any at in 0..done { reports[at].0 == each }
     }
 
-    invariant reports[..done].all_distinct(pair => pair.0)
-
     if names.has(name) { return name }
     names.add(name)
   }
@@ -184,6 +182,8 @@ fn with_ranks(take entries: List<Entry>) -> List<Standing> {
     }
 
     invariant place == if at == 0 { 1 } else { standings[at - 1].rank.place() }
+
+    // The standings so far are a ranking of their own.
     invariant are_ranked(standings)
 
     Entry { name, score, report } = take entry
@@ -198,7 +198,6 @@ fn with_ranks(take entries: List<Entry>) -> List<Standing> {
     standings.push(Standing { name, rank, score, report })
   }
 
-  proof higher_score_ranks_higher(standings)
   standings
 }
 

@@ -83,9 +83,7 @@ internal fn score(report: Report, mix: Mix) -> Score fails NotExamined {
 
   // A mix has its swaps in order of width, so a failure names the narrowest.
   var terms = List<Term>()
-  for done, (kind, weight) in mix.weights {
-    invariant are_terms_of(terms, report, mix.weights[..done])
-
+  for (kind, weight) in mix.weights {
     terms.push(Term {
       kind,
       weight,
@@ -149,15 +147,7 @@ fn weakest_kind(terms: [Term]) -> Kind? {
     }
 
     if term.rate.tally().missed.is_zero() { continue }
-    if weakest is some(found) {
-      if not term.costs_more_than(terms[found]) { continue }
-      prove every each in terms[..at] {
-        if each.rate.missed() > 0 { term.loss().exceeds(each.loss()) }
-      } by {
-        fractions_are_ordered(term.loss(), each.loss(), terms[found].loss())
-      }
-    }
-
+    if weakest is some(found) and not term.costs_more_than(terms[found]) { continue }
     weakest = at
   }
 

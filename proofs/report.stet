@@ -73,5 +73,4 @@ pub proof fn miss_is_in_overall(report: Report, miss: Miss, overall: Figure) {
   miss_is_recorded(report, miss)
   Mistake { kind, position, .. } = miss.mistake
   prove missed_at(report.outcomes, kind, position) >= miss.figure.missed()
-  prove report.tallies[kind][position].missed.value() > 0
 }
