@@ -1,5 +1,5 @@
 # checkdigit
-A Stet package that measures which typing mistakes an identifier's validation scheme misses. It counts exactly if the scheme is a small state machine, and samples if it's just a function. Either way, you get detection rates by position, and pairs of valid codes that are easily confused.
+A Stet package that measures which typing mistakes an identifier's validation scheme misses. It counts exactly if the scheme is a small state machine, and samples if it's just a function. Either way, you get detection rates by position, and pairs of valid codes that are easily confused. It can then give each scheme one score, and rank them.
 
 Add it to a project with `stet add PATH/TO/THIS/FOLDER local/checkdigit`. demo/main.stet is a program to start from.
 
@@ -75,6 +75,53 @@ A rate is the share that's caught, where each mistake counts once for each valid
 
 A figure is `:exact(tally)` or `:estimate(tally)`, so you have to match on its label to reach `tally.caught`, `tally.missed` or `tally.detection_rate()`. The counts are `big.Nat`s, which don't overflow. A sample can overlook a rare miss, so "est. 100.00%" only says that none was found.
 
+## Choosing a scheme
+A score is one figure for a report: the mean of its kinds' overall rates, weighted by how often people make each kind. `rank` puts reports in order of their scores.
+
+```stet
+import local/checkdigit { Format, Machine, count }
+
+fn main() {
+  one_three = Machine.new(
+    Format.new("0123456789", 10),
+    start: 0,
+    step: (sum, position, digit) => (sum + digit * [1, 3][position % 2]) % 10,
+    accepts: sum => sum == 0,
+  )
+
+  ranking = checkdigit.rank([
+    ("1-3", count(one_three)),
+    ("Luhn", count(checkdigit.luhn(10))),
+    ("Damm", count(checkdigit.damm(10))),
+    ("Verhoeff", count(checkdigit.verhoeff(10))),
+  ])
+
+  Console.print("{ranking}")
+}
+```
+```text
+Ranks are exact, for the mix (substitution: 7905, neighbor swap: 1021, swap across 1: 82, doubled symbol: 55)
+rank  name       score  substitution  neighbor swap  swap across 1  doubled symbol  weakest kind
+   1  Verhoeff  99.92%       100.00%        100.00%         94.22%          95.55%  swap across 1
+   2  Damm      99.85%       100.00%        100.00%         89.87%          90.96%  swap across 1
+   3  Luhn      98.80%       100.00%         97.77%          0.00%          93.33%  swap across 1
+   4  1-3       97.77%       100.00%         88.88%          0.00%          88.88%  neighbor swap
+```
+
+Those weights are the usual mix, which applies unless you give another. It follows Verhoeff's 1969 study of mistakes in decimal codes, and covers only these four kinds. So it gives no weight to look-alikes or wider swaps, and even 100% says nothing about them.
+
+| Call | What it does |
+|-|-|
+| `luhn(length, look_alikes)`, `verhoeff(…)`, `damm(…)` | Ready-made machines over the ten digits. `length` includes the check digit, which is last. |
+| `Mix.new([(:substitution, 2), (:gap_swap(1), 1)])`, `Mix.usual()` | Gives kinds their weights. An unlisted kind weighs 0. It fails if a weight is negative, a kind is listed twice or no weight is above 0. |
+| `score(report, mix)` | Returns a score, which prints as a rate does. It fails with `NotExamined { kind }`, for the narrowest swap that has a weight and fits in the code, but is wider than the report's `widest_gap`. |
+| `score.value()` | The score from 0 to 1, as `:exact(number)` or `:estimate(number)`, or none if it's "n/a". |
+| `score.left_out()` | The weighted kinds whose rate is "n/a", or that don't fit in the code. Their weights are left out too. If that's all of them, the score is "n/a". |
+| `score.weakest` | The `kind` whose weight times its missed share is largest, and its `miss` that's missed in the most codes. A tie goes to the earlier column, or the first miss listed. It's none if nothing that the score covers was missed. |
+| `rank([(name, report), …], mix)` | Returns a ranking, whose `standings` are best first, each with its `name`, `rank`, `score` and `report`. It fails if there's no report, a name repeats or a report can't be scored. |
+
+Ranks compare exact fractions, so two scores may print alike, or even have the same `value()`, and still differ in rank. Equal scores share a rank and stay in your order, as in 1, 1, 3, and "n/a" comes last. A rank is `:exact(place)`, or `:estimate(place)` if any of the reports is sampled. Scoring only reads a report, and never calls your validator. Ranking 20,000 small reports takes about 0.1 s.
+
 ## How large a machine can be
 A machine may have 2,000 states at each position. Those are the different states that can be reached just after the symbol there is read, using only symbols that the format allows, whether or not a valid code passes through them. With more, `Machine.new` fails at once with `TooManyStates { max_states, position }`, for the first position that's over. Sixteen digits with the step `state * 10 + digit`, which forgets its modulus, give this:
 ```text
@@ -99,14 +146,19 @@ Luhn's check on 16 digits is counted in about 10 ms, and 34 letters and digits w
 - **`confusable_pairs` loses nothing.** Each miss is there, or else its reverse or a look-alike or substitution of the same symbols at that position is. No two pairs repeat each other, and they're in order.
 - **A machine is the scheme that you described.** A format has the symbols, length and look-alikes that it was given. A machine accepts just the codes that fit it and that `step` and `accepts` pass, and `is_valid` never panics.
 - **A machine is refused just if a position has more states than its limit,** and the failure gives that limit and the first such position. All of the above holds whatever the limit is, so it changes no figure.
+- **A score is the weighted mean** of the report's overall rates, as an exact fraction, over the mix's kinds that aren't "n/a" or too wide. Its weakest kind and that kind's miss are as described above, ties included.
+- **A score hides no miss.** If the report has a miss of a weighted kind, the score's number isn't 1, and there's no "100" in its text or its cell in the table.
+- **A sample's score is an estimate,** in its number, its text and its cell. The ranks are estimates just if some report is sampled, and their text and cells then begin with "est.".
+- **A ranking has each report once,** with its own name and score. One scheme ranks above another exactly when its unrounded score is higher, or only the other's is "n/a". A rank is one more than the number of schemes above it. This rests on a check, made on every call, that the sort put the scores in order.
+- **A mix, a score or a ranking is refused just in the cases above,** and a mix has the weights that it was given. If a report can't be scored, the failure names the first such report and its narrowest such swap.
 
 **Where the proofs stop:**
-- They're about calls that return. That `count` and `estimate` don't panic is only tested, and nothing limits their time or memory.
+- They're about calls that return. That `count`, `estimate`, `score` and `rank` don't panic is only tested, and nothing limits their time or memory.
 - A proof about a closure covers those that this package passes, so proved.stet passes tables and ports that can answer in any way. An estimate's label, and that it covers each mistake, are proved for any validator. Its counts and the validity of its codes are proved for one that has no effects.
 - That a machine follows its `step`, and when it's refused, are proved where the states are Ints, and `step` and `accepts` have no effects. The counts are proved for any machine.
 - They take the claims of Stet's `big`, `random` and std as given.
 
-**Checked at run time:** that a `Mistake` which you build has two different symbols, that `max_states` is at least 1, and the indexes and sums that the compiler couldn't prove safe. A failure panics.
+**Checked at run time:** that a `Mistake` which you build has two different symbols, that `max_states` is at least 1, that a ranking's scores were sorted, and the indexes and sums that the compiler couldn't prove safe. A failure panics.
 
 **Only tested:**
 - That a sample is fair, and when `estimate` gives up. The proofs would allow a sample that repeats one code.
@@ -114,6 +166,9 @@ Luhn's check on 16 digits is counted in about 10 ms, and 34 letters and digits w
 - That a machine follows its `step`, and when it's refused, if its states aren't Ints, such as tuples.
 - That the limit is 2,000 unless you give one, that `step` isn't called again once it's passed, and that two limits give the same example codes in the same order.
 - The order of `misses`, and that a weighted sum's time grows no faster than `widest_gap`.
-- The value of a `detection_rate`, the digits of a percentage, and the rest of the printed text, such as the table's headings and layout and that no cell is left blank.
+- That Luhn, Verhoeff and Damm are the published schemes, and the usual mix's weights.
+- That equal scores stay in your order, the list from `left_out`, and which error a bad mix or a ranking gives, unless it's for a report that can't be scored.
+- That a mix's kinds are in the same order as a report's columns, which the proofs about ties and the narrowest swap go by.
+- The value of a `detection_rate` or of a score's number, the digits of a percentage, and the rest of the printed text, such as the tables' headings and layout and that no cell is left blank.
 
-The tests compare both kinds of report, with their pairs and tables, with trying every mistake on random machines. Those have up to 40 positions with every width of gap, or up to 16 symbols and 60 states. The counts are also compared with the known rates of Luhn, Verhoeff, EAN-13 and ISBN-10.
+The tests compare both kinds of report, with their pairs and tables, with trying every mistake on random machines. Those have up to 40 positions with every width of gap, or up to 16 symbols and 60 states. The counts are also compared with the known rates of Luhn, Verhoeff, EAN-13 and ISBN-10. Scores, rankings and their tables are compared with a plain version, on random mixes and up to 30 counted and sampled reports.
