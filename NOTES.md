@@ -1,7 +1,7 @@
 # Notes
 
 ## Open questions about the spec
-- The ticket on rankings shows a kind that's left out, and a score that covers nothing, as "n/a". Where that comes from a sample, I print "est. n/a", as a report does, since another sample might have such a mistake (rules 2 and 9). A swap that's too wide for the code is plain "n/a" in any row. Is that what you want?
+- Rounding to the nearest would print 99.996% as "100.00%", and 99.5% with 0 places as "100%", though a mistake was missed. Rules 5 and 10 forbid that, and the ticket on rounding doesn't name them. So just those figures are rounded down, to "99.99%" and "99%", which still keeps rule 11. Is that what you want?
 
 ## Rules that must always hold
 1. When my scheme is a state machine, each count is what I'd get by trying every mistake on every valid code, however many codes there are.
@@ -14,6 +14,8 @@
 8. Of two schemes that have scores, one ranks above the other exactly when its unrounded score is higher, however slightly.
 9. A score or rank that depends on a sample is always labeled as an estimate.
 10. A score is 100% only if no mistake that it covers was missed.
+11. A printed percentage is less than one unit of its last place away from the unrounded figure.
+12. The number of places changes only the digits that are printed, and never a count, a rank, the order of the rows or a label.
 
 ## Other rules
 - A doubled-symbol error is the twin error, as in 33 for 44. Typing a symbol twice isn't examined, since the length always catches it, and 122 for 112 is a substitution.
@@ -25,7 +27,9 @@
 - A symbol is one Unicode code point, so a letter with a combining accent is two symbols.
 - Look-alike groups don't chain: "17" and "1I" don't make 7 look like I. A pair that's in two groups counts once.
 - A substitution or a doubled-symbol error only types symbols that its positions allow, so that a narrow position doesn't flatter the scheme. A swap or a look-alike may put a character where it isn't allowed, and that counts as caught.
-- Percentages are rounded down to two places. Where no mistake of a kind can be made, the rate is "n/a", and not 100%.
+- A percentage is rounded to the nearest from the exact figure, and a half goes up, unless that would show 100% for something with a miss. Nothing like that applies at the other end, so "0%" may stand for a few mistakes caught.
+- I can print a rate, a score or either table with 0 to 10 places, and get 2 unless I say. Any other number is refused, even if all there is to print is "n/a".
+- Where no mistake of a kind can be made, the rate is "n/a", and not 100%. An "n/a" that comes from a sample prints as "est. n/a", but a swap that's too wide for the code is plain "n/a" in any row of a ranking.
 - A scheme with no valid code is refused, and gets no report.
 - The order in which I list a mix's kinds doesn't matter. A ranking's heading and columns, and the kinds that a score left out, are in the order of a report's columns, and have no kind that weighs 0.
 - A mix with several faults is refused for the first one in my list. A ranking is refused for a repeated name before any report is scored.
