@@ -34,17 +34,17 @@ fn main() {
 ```text
 Mistakes caught, counted exactly over all valid codes (1000)
 position  substitution  look-alike  neighbor swap  swap across 1  doubled symbol
-       0       100.00%     100.00%         88.88%          0.00%          88.88%
-       1       100.00%     100.00%         88.88%          0.00%          88.88%
-       2       100.00%     100.00%         88.88%                         88.88%
+       0       100.00%     100.00%         88.89%          0.00%          88.89%
+       1       100.00%     100.00%         88.89%          0.00%          88.89%
+       2       100.00%     100.00%         88.89%                         88.89%
        3       100.00%     100.00%
- overall       100.00%     100.00%         88.88%          0.00%          88.88%
+ overall       100.00%     100.00%         88.89%          0.00%          88.89%
 0505 typed as 5005 (neighbor swap at position 0)
 1607 typed as 6107 (neighbor swap at position 0)
-substitution: est. 93.36%
+substitution: est. 93.37%
 look-alike: est. 100.00%
-neighbor swap: est. 93.39%
-swap across 1: est. 93.87%
+neighbor swap: est. 93.40%
+swap across 1: est. 93.88%
 doubled symbol: est. 93.26%
 ```
 
@@ -72,6 +72,8 @@ A rate is the share that's caught, where each mistake counts once for each valid
 | `report.rates()`, `report.rates_of(kind)` | Each kind's `overall` figure, and its figures `by_position`. |
 | `report.misses` | Each missed `mistake`, with its own `figure`, and an `intended` and a `typed` code. They're in order of kind, and then of position. |
 | `report.confusable_pairs()` | Those pairs without repeats: look-alikes first, and then the most often missed. |
+
+A percentage is rounded to the nearest from the exact figure, and a half goes up. The one exception is that a miss is never shown as 100%, so 99.996% prints as "99.99%".
 
 A figure is `:exact(tally)` or `:estimate(tally)`, so you have to match on its label to reach `tally.caught`, `tally.missed` or `tally.detection_rate()`. The counts are `big.Nat`s, which don't overflow. A sample can overlook a rare miss, so "est. 100.00%" only says that none was found.
 
@@ -102,10 +104,10 @@ fn main() {
 ```text
 Ranks are exact, for the mix (substitution: 7905, neighbor swap: 1021, swap across 1: 82, doubled symbol: 55)
 rank  name       score  substitution  neighbor swap  swap across 1  doubled symbol  weakest kind
-   1  Verhoeff  99.92%       100.00%        100.00%         94.22%          95.55%  swap across 1
-   2  Damm      99.85%       100.00%        100.00%         89.87%          90.96%  swap across 1
-   3  Luhn      98.80%       100.00%         97.77%          0.00%          93.33%  swap across 1
-   4  1-3       97.77%       100.00%         88.88%          0.00%          88.88%  neighbor swap
+   1  Verhoeff  99.92%       100.00%        100.00%         94.22%          95.56%  swap across 1
+   2  Damm      99.85%       100.00%        100.00%         89.88%          90.96%  swap across 1
+   3  Luhn      98.80%       100.00%         97.78%          0.00%          93.33%  swap across 1
+   4  1-3       97.78%       100.00%         88.89%          0.00%          88.89%  neighbor swap
 ```
 
 Those weights are the usual mix, which applies unless you give another. It follows Verhoeff's 1969 study of mistakes in decimal codes, and covers only these four kinds. So it gives no weight to look-alikes or wider swaps, and even 100% says nothing about them.

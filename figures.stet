@@ -25,16 +25,21 @@ internal fn Tally.times(self, factor: Nat) -> Tally {
   Tally { caught: @caught.mul(factor), missed: @missed.mul(factor) }
 }
 
-// Returns the detection rate in hundredths of a percent, rounded down.
+// Returns the detection rate in hundredths of a percent. It's rounded to the nearest, and a half
+// goes up, except that it's 100% only if none is missed.
 fn Tally.basis_points(self) -> u64? {
   claim (result is none) == (@caught.is_zero() and @missed.is_zero())
   claim if result is some(points) { points <= 10_000 and (points == 10_000) == @missed.is_zero() }
   claim if result is some(points) {
-    points == @caught.value() * 10_000 / (@caught.value() + @missed.value())
+    made = @caught.value() + @missed.value()
+    nearest = (2 * @caught.value() * 10_000 + made) / (2 * made)
+    points == if @missed.is_zero() { nearest } else { min(nearest, 9999) }
   }
 
-  division = try @caught.mul(Nat.from_u64(10_000)).div_rem(@total())
-  division.quotient.to_u64() else panic("no more mistakes are caught than are made")
+  division = try @caught.mul(Nat.from_u64(2 * 10_000)).div_rem(@total())
+  halves = division.quotient.to_u64() else panic("no more mistakes are caught than are made")
+  nearest = (halves + 1) / 2
+  if nearest == 10_000 and not @missed.is_zero() { nearest - 1 } else { nearest }
 }
 
 fn Tally.percentage(self) -> Text {
@@ -61,7 +66,7 @@ pub spec fn Figure.caught(self) -> Int { @tally().caught.value() }
 pub spec fn Figure.missed(self) -> Int { @tally().missed.value() }
 pub spec fn Figure.made(self) -> Int { @caught() + @missed() }
 
-// Shows the detection rate, as in "97.77%" or "est. 97.77%".
+// Shows the detection rate, as in "97.78%" or "est. 97.78%".
 pub Figure is Shown {
   fn text(self) -> Text {
     claim if self is :estimate(_) { result.starts_with("est. ") }

@@ -6,10 +6,23 @@ fn shown(caught: u64, missed: u64) -> Text { "{Figure.exact(tally(caught, missed
 
 test shown {
   5, 0      => "100.00%"
-  88, 2     => "97.77%"
+  88, 2     => "97.78%"
   101, 9899 => "1.01%"
   0, 5      => "0.00%"
   0, 0      => "n/a"
+}
+
+test "a rate is rounded to the nearest, and a half goes up" {
+  expect shown(201, 19_799) == "1.01%"
+  expect shown(201, 19_800) == "1.00%"
+  expect shown(1, 19_999) == "0.01%"
+  expect shown(1, 20_000) == "0.00%"
+  expect shown(1999, 18_001) == "10.00%"
+}
+
+test "a rate with a miss is never rounded up to 100%" {
+  expect shown(19_997, 3) == "99.99%"
+  expect shown(each(19_998, 19_999, 20_000), 1) == "99.99%"
 }
 
 test "an estimate says so" {

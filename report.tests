@@ -41,7 +41,7 @@ test "a report is shown as a table" {
            0           n/a         n/a        100.00%            n/a             n/a
            1           n/a         n/a         33.33%                            n/a
            2           n/a         n/a
-     overall           n/a         n/a         71.42%            n/a             n/a
+     overall           n/a         n/a         71.43%            n/a             n/a
     """
 }
 
@@ -52,6 +52,6 @@ test "each cell of a sample's table says that it's an estimate" {
            0      est. n/a    est. n/a   est. 100.00%       est. n/a        est. n/a
            1      est. n/a    est. n/a    est. 33.33%                       est. n/a
            2      est. n/a    est. n/a
-     overall      est. n/a    est. n/a    est. 71.42%       est. n/a        est. n/a
+     overall      est. n/a    est. n/a    est. 71.43%       est. n/a        est. n/a
     """
 }

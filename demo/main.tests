@@ -6,6 +6,6 @@ test "the demo shows Luhn's exact rates, and then estimates" {
   expect code == 0
 
   (counted, sampled) = stdout.out.utf8_lossy().cut_text("Multiples of 7")
-  expect counted.contains("97.77%") and not counted.contains("est.")
+  expect counted.contains("97.78%") and not counted.contains("est.")
   expect sampled is some(text) and text.contains("est. ") and text.contains("(look-alike at")
 }

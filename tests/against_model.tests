@@ -224,10 +224,7 @@ fn cell(figure: Figure) -> Text {
 }
 
 fn percentage(tally: Tally) -> Text {
-  caught = tally.caught.to_u64() else panic("there are few codes")
-  made = caught + (tally.missed.to_u64() else panic("there are few codes"))
-  if made == 0 { return "n/a" }
-  "{caught * 100 / made}.{caught * 1000 / made % 10}{caught * 10_000 / made % 10}%"
+  model.percentage(tally.caught, tally.caught.add(tally.missed), places: 2)
 }
 
 // report.tests checks how the columns are lined up, so this ignores the spaces between them.

@@ -12,9 +12,9 @@ fn all_overall(machine: Machine) -> List<Text> {
 }
 
 test "well-known schemes have their published rates" {
-  expect all_overall(schemes.luhn(16)) == ["100.00%", "97.77%", "0.00%", "93.33%"]
-  expect all_overall(schemes.ean_13()) == ["100.00%", "88.88%", "0.00%", "88.88%"]
-  expect all_overall(schemes.verhoeff(10)) == ["100.00%", "100.00%", "94.22%", "95.55%"]
+  expect all_overall(schemes.luhn(16)) == ["100.00%", "97.78%", "0.00%", "93.33%"]
+  expect all_overall(schemes.ean_13()) == ["100.00%", "88.89%", "0.00%", "88.89%"]
+  expect all_overall(schemes.verhoeff(10)) == ["100.00%", "100.00%", "94.22%", "95.56%"]
 }
 
 test "ISBN-10 misses only a doubled digit in the middle, where the weights add up to 11" {

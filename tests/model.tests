@@ -1,5 +1,6 @@
 // A plain version of the examiner, which makes every mistake in every valid code. It calls nothing
 // of the package's, and takes only the names of the kinds from it.
+import big { Nat }
 import checkdigit { Kind }
 import random
 
@@ -133,4 +134,33 @@ pub fn Scheme.typos(self, code: [Char], widest_gap: Int) -> List<Typo> {
   }
 
   typos
+}
+
+// Writes a fraction as a percentage by long division, and rounds it as one would by hand.
+pub fn percentage(top: Nat, bottom: Nat, places: Int) -> Text {
+  if bottom.is_zero() { return "n/a" }
+
+  // These are the hundreds, the tens, the ones, the places, and one more to round by.
+  var digits = List<u64>(), rest = copy top
+  for _ in 0..places + 4 {
+    division = rest.div_rem(bottom) else panic("it isn't 0")
+    digits.push(division.quotient.to_u64() else panic("it's a digit"))
+    rest = division.remainder.mul(Nat.from_u64(10))
+  }
+
+  next = digits.pop() else panic("there are digits")
+
+  // All nines would carry over to 100%, which would hide a miss.
+  if next >= 5 and not digits[1..].all(digit => digit == 9) {
+    var at = digits.size - 1
+    while digits[at] == 9 {
+      digits[at] = 0
+      at -= 1
+    }
+
+    digits[at] += 1
+  }
+
+  whole = digits[0] * 100 + digits[1] * 10 + digits[2]
+  if places == 0 { "{whole}%" } else { "{whole}.{digits[3..].map(digit => "{digit}").join("")}%" }
 }

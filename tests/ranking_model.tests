@@ -116,8 +116,7 @@ fn expect_right_score(standing: Standing, report: Report, weights: Map<Kind, Int
   })
 
   if mean(report, weights) is some(exact) {
-    points = exact.times(10_000).floor()
-    expect "{score}" == "{label}{points / 100}.{points / 10 % 10}{points % 10}%"
+    expect "{score}" == "{label}{model.percentage(exact.top, exact.bottom, places: 2)}"
     value = score.value() else panic("it has a score")
     expect (value is :estimate(_)) == (report.basis is :sample(_))
     expect (share(value) - F64(exact.times(1 << 50).floor()) / F64(1 << 50)).abs() < 1e-15

@@ -19,7 +19,7 @@ fn four_schemes() -> List<(Text, Report)> {
 
 test "schemes come back best first" {
   ranking = rank(four_schemes())
-  expect summary(ranking) == ["1 Verhoeff 99.92%", "2 Damm 99.85%", "3 Luhn 98.80%", "4 1-3 97.77%"]
+  expect summary(ranking) == ["1 Verhoeff 99.92%", "2 Damm 99.85%", "3 Luhn 98.80%", "4 1-3 97.78%"]
   expect ranking.standings.all(standing => standing.rank is :exact(_))
   expect ranking.standings.map(standing => standing.score.weakest?.kind)
     == [:gap_swap(1), :gap_swap(1), :gap_swap(1), :neighbor_swap]
@@ -29,7 +29,7 @@ test "schemes come back best first" {
 test "equal scores share a rank and stay in my order, and the next rank skips" {
   ranking = rank(four_schemes(), Mix.new([(:neighbor_swap, 1), (:doubled, 0)]))
   expect summary(ranking)
-    == ["1 Damm 100.00%", "1 Verhoeff 100.00%", "3 Luhn 97.77%", "4 1-3 88.88%"]
+    == ["1 Damm 100.00%", "1 Verhoeff 100.00%", "3 Luhn 97.78%", "4 1-3 88.89%"]
   expect ranking.standings.map(standing => standing.score.weakest is none)
     == [true, true, false, false]
 }
@@ -79,7 +79,7 @@ test "a ranking fails at the first report that can't be scored" {
   ) fails RankingError.not_examined("four", :gap_swap(2))
 
   ranking = rank([three, ("four", count(luhn(4), widest_gap: 2))], mix)
-  expect summary(ranking) == ["1 three 100.00%", "2 four 98.88%"]
+  expect summary(ranking) == ["1 three 100.00%", "2 four 98.89%"]
   expect ranking.standings.map(standing => standing.score.left_out()) == [[:gap_swap(2)], []]
 }
 
@@ -117,10 +117,10 @@ test "a ranking is shown as a table" {
   expect "{rank(four_schemes())}" == """
     Ranks are exact, for the mix (substitution: 7905, neighbor swap: 1021, swap across 1: 82, doubled symbol: 55)
     rank  name       score  substitution  neighbor swap  swap across 1  doubled symbol  weakest kind
-       1  Verhoeff  99.92%       100.00%        100.00%         94.22%          95.55%  swap across 1
-       2  Damm      99.85%       100.00%        100.00%         89.87%          90.96%  swap across 1
-       3  Luhn      98.80%       100.00%         97.77%          0.00%          93.33%  swap across 1
-       4  1-3       97.77%       100.00%         88.88%          0.00%          88.88%  neighbor swap
+       1  Verhoeff  99.92%       100.00%        100.00%         94.22%          95.56%  swap across 1
+       2  Damm      99.85%       100.00%        100.00%         89.88%          90.96%  swap across 1
+       3  Luhn      98.80%       100.00%         97.78%          0.00%          93.33%  swap across 1
+       4  1-3       97.78%       100.00%         88.89%          0.00%          88.89%  neighbor swap
     """
 }
 
@@ -130,8 +130,8 @@ test "the table has a column for just the kinds that weigh more than 0" {
     rank  name        score  neighbor swap  weakest kind
        1  Damm      100.00%        100.00%  none
        1  Verhoeff  100.00%        100.00%  none
-       3  Luhn       97.77%         97.77%  neighbor swap
-       4  1-3        88.88%         88.88%  neighbor swap
+       3  Luhn       97.78%         97.78%  neighbor swap
+       4  1-3        88.89%         88.89%  neighbor swap
     """
 }
 
@@ -142,7 +142,7 @@ test "the table labels each estimate, and shows a kind that's left out as n/a" {
     Ranks are estimated, for the mix (substitution: 2, neighbor swap: 1, swap across 1: 1)
       rank  name         score  substitution  neighbor swap  swap across 1  weakest kind
     est. 1  77    est. 100.00%  est. 100.00%       est. n/a            n/a  none
-    est. 2  sum         66.66%       100.00%          0.00%            n/a  neighbor swap
+    est. 2  sum         66.67%       100.00%          0.00%            n/a  neighbor swap
     """
 }
 

@@ -62,7 +62,7 @@ test "Luhn's report is the same with a limit of 10" {
   by_default = checkdigit.count(schemes.luhn(16))
   expect "{limited}" == "{by_default}"
   expect limited.rates() == by_default.rates() and limited.misses == by_default.misses
-  expect limited.rates_of(:neighbor_swap) is some(swaps) and "{swaps.overall}" == "97.77%"
+  expect limited.rates_of(:neighbor_swap) is some(swaps) and "{swaps.overall}" == "97.78%"
 }
 
 test "a refusal gives both numbers, and the three ways out" {
