@@ -26,6 +26,7 @@ pub type Mistake = mistakes.Mistake
 
 pub type Figure = figures.Figure
 pub type Tally = figures.Tally
+pub type BadPlaces = figures.BadPlaces
 pub type Report = report.Report
 pub type Basis = report.Basis
 pub type Rates = report.Rates

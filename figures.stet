@@ -25,28 +25,49 @@ internal fn Tally.times(self, factor: Nat) -> Tally {
   Tally { caught: @caught.mul(factor), missed: @missed.mul(factor) }
 }
 
-// Returns the detection rate in hundredths of a percent. It's rounded to the nearest, and a half
-// goes up, except that it's 100% only if none is missed.
-fn Tally.basis_points(self) -> u64? {
-  claim (result is none) == (@caught.is_zero() and @missed.is_zero())
-  claim if result is some(points) { points <= 10_000 and (points == 10_000) == @missed.is_zero() }
-  claim if result is some(points) {
-    made = @caught.value() + @missed.value()
-    nearest = (2 * @caught.value() * 10_000 + made) / (2 * made)
-    points == if @missed.is_zero() { nearest } else { min(nearest, 9999) }
-  }
+// How many decimal places a percentage is printed with.
+internal type Places = Int where 0 <= it <= 10
 
-  division = try @caught.mul(Nat.from_u64(2 * 10_000)).div_rem(@total())
-  halves = division.quotient.to_u64() else panic("no more mistakes are caught than are made")
-  nearest = (halves + 1) / 2
-  if nearest == 10_000 and not @missed.is_zero() { nearest - 1 } else { nearest }
+internal const usual_places: Places = 2
+
+pub data BadPlaces { places: Int }
+
+pub BadPlaces is Shown {
+  fn text(self) -> Text {
+    "a percentage can have 0 to 10 decimal places, and not {@places}"
+  }
 }
 
-fn Tally.percentage(self) -> Text {
-  claim if @missed.value() > 0 { not result.contains("100") }
+internal fn checked_places(places: Int) -> Places fails BadPlaces {
+  Places.of(places) else fail BadPlaces { places }
+}
 
-  points = @basis_points() else return "n/a"
-  "{points / 100}.{(points % 100).zero_pad(2)}%"
+// Returns the detection rate in units, of which `all` make 100%. It's rounded to the nearest, and a
+// half goes up, except that it's `all` only if none is missed.
+fn Tally.rounded(self, all: Int) -> Int? {
+  require all >= 1
+  claim (result is none) == (@caught.is_zero() and @missed.is_zero())
+  claim if result is some(units) { 0 <= units <= all and (units == all) == @missed.is_zero() }
+  claim if result is some(units) {
+    made = @caught.value() + @missed.value()
+    nearest = (2 * @caught.value() * all + made) / (2 * made)
+    units == if @missed.is_zero() { nearest } else { min(nearest, all - 1) }
+  }
+
+  division = try @caught.mul(Nat.from_u64(u64(2 * all))).div_rem(@total())
+  halves = division.quotient.to_u64() else panic("no more mistakes are caught than are made")
+  nearest = Int((halves + 1) / 2)
+  if nearest == all and not @missed.is_zero() { all - 1 } else { nearest }
+}
+
+fn Tally.percentage(self, places: Places) -> Text {
+  claim if @missed.value() > 0 { not result.starts_with("100") }
+  claim if @missed.value() > 0 and places <= 2 { not result.contains("100") }
+
+  per_percent = Int(10).pow(places)
+  units = @rounded(all: 100 * per_percent) else return "n/a"
+  if places == 0 { return "{units}%" }
+  "{units / per_percent}.{(units % per_percent).zero_pad(places)}%"
 }
 
 // A caller can only reach a tally by matching on its label, so an estimate can't pass for a count.
@@ -72,9 +93,28 @@ pub Figure is Shown {
     claim if self is :estimate(_) { result.starts_with("est. ") }
     claim if @missed() > 0 { not result.contains("100") }
 
-    match self {
-      :exact(tally) => tally.percentage()
-      :estimate(tally) => "est. {tally.percentage()}"
-    }
+    @printed(usual_places)
   }
 }
+
+// Shows the detection rate with 0 to 10 decimal places, as in "98%" or "est. 97.7778%".
+pub fn Figure.to_text(self, places: Int) -> Text fails BadPlaces {
+  claim succeeds == (0 <= places <= 10)
+  claim if succeeds { result == @printed(Places(places)) }
+
+  @printed(checked_places(places))
+}
+
+internal fn Figure.printed(self, places: Places) -> Text {
+  claim result.starts_with("est. ") == (self is :estimate(_))
+  claim if @missed() > 0 { not shows_100(result) }
+  claim if @missed() > 0 and places <= 2 { not result.contains("100") }
+
+  match self {
+    :exact(tally) => tally.percentage(places)
+    :estimate(tally) => "est. {tally.percentage(places)}"
+  }
+}
+
+// A "100" further on may be just some of the places, as in "12.100%".
+pub spec fn shows_100(text: Str) -> Bool { text.starts_with("100") or text.starts_with("est. 100") }

@@ -25,6 +25,33 @@ test "a rate with a miss is never rounded up to 100%" {
   expect shown(each(19_998, 19_999, 20_000), 1) == "99.99%"
 }
 
+fn with_places(caught: u64, missed: u64, places: Int) -> Text {
+  Figure.exact(tally(caught, missed)).to_text(places)
+}
+
+test with_places {
+  44, 1, 0       => "98%"
+  44, 1, 1       => "97.8%"
+  44, 1, 10      => "97.7777777778%"
+  5, 0, 0        => "100%"
+  5, 0, 10       => "100.0000000000%"
+  0, 5, 0        => "0%"
+  0, 5, 10       => "0.0000000000%"
+  121, 879, 3    => "12.100%"
+  1, 199, 0      => "1%"
+  1, 200, 0      => "0%"
+  1, 999_999, 5  => "0.00010%"
+  199, 1, 0      => "99%"
+  199, 1, 1      => "99.5%"
+  1 << 60, 1, 10 => "99.9999999999%"
+}
+
+test "n/a is the same with any number of places" {
+  places = each(0..=10)
+  expect with_places(0, 0, places) == "n/a"
+  expect Figure.estimate(tally(0, 0)).to_text(places) == "est. n/a"
+}
+
 test "an estimate says so" {
   expect "{Figure.estimate(tally(1, 1))}" == "est. 50.00%"
   expect "{Figure.estimate(tally(0, 0))}" == "est. n/a"

@@ -1,6 +1,6 @@
 // One figure for a whole report: the mean of its kinds' rates, weighted by a mix.
 import big { Nat }
-import ./figures { Figure, Tally }
+import ./figures { BadPlaces, Figure, Places, Tally, checked_places, shows_100 }
 import ./mistakes { Kind }
 import ./mix { Mix }
 import ./report { Miss, Report, miss_is_in_overall }
@@ -45,6 +45,22 @@ pub Score is Shown {
 
     @mean.text()
   }
+}
+
+// Shows the score with 0 to 10 decimal places, as in "99%" or "est. 98.804%".
+pub fn Score.to_text(self, places: Int) -> Text fails BadPlaces {
+  claim succeeds == (0 <= places <= 10)
+  claim if succeeds { result == @printed(Places(places)) }
+
+  @printed(checked_places(places))
+}
+
+internal fn Score.printed(self, places: Places) -> Text {
+  claim result == @mean.printed(places)
+  claim result.starts_with("est. ") == @is_estimate()
+  claim if @is_under_100() { not shows_100(result) }
+
+  @mean.printed(places)
 }
 
 // A share from 0 to 1. As with a Figure, a caller has to match on the label to reach it.

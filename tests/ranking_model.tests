@@ -29,7 +29,9 @@ test "a ranking is what the plain version gives" (seed: u64) {
       weights[kind] = [0, 1, 1, 2, 7905, Int.max_value()][rng.below(6)]
     }
 
-    if weights.any((_, weight) => weight > 0) { expect_right_ranking(candidates, weights) }
+    if weights.any((_, weight) => weight > 0) {
+      expect_right_ranking(candidates, weights, places: rng.below(11))
+    }
   }
 }
 
@@ -63,7 +65,7 @@ fn random_candidates(edit rng: random.Rng) -> List<Candidate> {
   candidates
 }
 
-fn expect_right_ranking(candidates: [Candidate], weights: Map<Kind, Int>) {
+fn expect_right_ranking(candidates: [Candidate], weights: Map<Kind, Int>, places: Int) {
   mix = Mix.new(weights.map((kind, weight) => (kind, weight)))
   reports = candidates.map(candidate => (candidate.name, candidate.report))
   weighted = columns.filter(kind => (weights.get(kind) else 0) > 0)
@@ -92,7 +94,7 @@ fn expect_right_ranking(candidates: [Candidate], weights: Map<Kind, Int>) {
     rank: Rank = if is_estimate { :estimate(better + 1) } else { :exact(better + 1) }
     expect standing.name == candidate.name and standing.rank == rank
     expect standing.report.rates() == candidate.report.rates()
-    expect_right_score(standing, candidate.report, weights)
+    expect_right_score(standing, candidate.report, weights, places)
 
     cells = weighted.map(
       kind => candidate.report.rates_of(kind).map(rates => "{rates.overall}") else "n/a"
@@ -107,7 +109,7 @@ fn Candidate.lacks(self, kind: Kind) -> Bool {
   kind is :gap_swap(gap) and gap + 2 <= @length and @report.rates_of(kind) is none
 }
 
-fn expect_right_score(standing: Standing, report: Report, weights: Map<Kind, Int>) {
+fn expect_right_score(standing: Standing, report: Report, weights: Map<Kind, Int>, places: Int) {
   score = standing.score
   label = if report.basis is :sample(_) { "est. " } else { "" }
   parts = covered(report, weights)
@@ -117,12 +119,14 @@ fn expect_right_score(standing: Standing, report: Report, weights: Map<Kind, Int
 
   if mean(report, weights) is some(exact) {
     expect "{score}" == "{label}{model.percentage(exact.top, exact.bottom, places: 2)}"
+    expect score.to_text(places) == "{label}{model.percentage(exact.top, exact.bottom, places)}"
     value = score.value() else panic("it has a score")
     expect (value is :estimate(_)) == (report.basis is :sample(_))
     expect (share(value) - F64(exact.times(1 << 50).floor()) / F64(1 << 50)).abs() < 1e-15
     expect (share(value) == 1.0) == parts.all(part => part.tally.missed.is_zero())
   } else {
     expect "{score}" == "{label}n/a" and score.value() is none
+    expect score.to_text(places) == "{label}n/a"
   }
 
   weakest = parts.first_where(part => {
