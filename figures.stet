@@ -107,8 +107,7 @@ pub fn Figure.to_text(self, places: Int) -> Text fails BadPlaces {
 
 internal fn Figure.printed(self, places: Places) -> Text {
   claim result.starts_with("est. ") == (self is :estimate(_))
-  claim if @missed() > 0 { not shows_100(result) }
-  claim if @missed() > 0 and places <= 2 { not result.contains("100") }
+  claim if @missed() > 0 { not shows_100(result, places) }
 
   match self {
     :exact(tally) => tally.percentage(places)
@@ -116,5 +115,7 @@ internal fn Figure.printed(self, places: Places) -> Text {
   }
 }
 
-// A "100" further on may be just some of the places, as in "12.100%".
-pub spec fn shows_100(text: Str) -> Bool { text.starts_with("100") or text.starts_with("est. 100") }
+// With three places or more, a "100" further on may be just some of them, as in "12.100%".
+pub spec fn shows_100(text: Str, places: Int) -> Bool {
+  text.starts_with("100") or text.starts_with("est. 100") or (places <= 2 and text.contains("100"))
+}

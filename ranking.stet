@@ -1,5 +1,6 @@
 // Puts schemes in order of their scores.
 import unicode
+import ./figures { BadPlaces, Places, checked_places, shows_100, usual_places }
 import ./mistakes { Kind }
 import ./mix { Mix }
 import ./report { Report }
@@ -53,37 +54,46 @@ pub type Ranking {
 
 // Shows a table with a row for each scheme, and a column for each kind that has a weight.
 pub Ranking is Shown {
-  fn text(self) -> Text {
-    label = if @standings.any(standing => standing.rank is :estimate(_)) {
-      "estimated"
-    } else {
-      "exact"
-    }
-
-    kinds = @mix.weights.map(((kind, _)) => "{kind}")
-    var rows: List<List<Text>> = [["rank", "name", "score"] + kinds + ["weakest kind"]]
-    for standing in @standings { rows.push(standing.cells()) }
-
-    // The name and the weakest kind are words, and the rest are figures.
-    var alignments = List.filled(rows[0].size, unicode.Align.right)
-    alignments[1] = :left
-    alignments[alignments.size - 1] = :left
-    "Ranks are {label}, for the mix ({@mix})\n{unicode.format_table(rows, alignments).trim_end()}"
-  }
+  fn text(self) -> Text { @printed(usual_places) }
 }
 
-fn Standing.cells(self) -> List<Text> {
+// Shows the table with 0 to 10 decimal places in each percentage.
+pub fn Ranking.to_text(self, places: Int) -> Text fails BadPlaces {
+  claim succeeds == (0 <= places <= 10)
+
+  @printed(checked_places(places))
+}
+
+fn Ranking.printed(self, places: Places) -> Text {
+  label = if @standings.any(standing => standing.rank is :estimate(_)) {
+    "estimated"
+  } else {
+    "exact"
+  }
+
+  kinds = @mix.weights.map(((kind, _)) => "{kind}")
+  var rows: List<List<Text>> = [["rank", "name", "score"] + kinds + ["weakest kind"]]
+  for standing in @standings { rows.push(standing.cells(places)) }
+
+  // The name and the weakest kind are words, and the rest are figures.
+  var alignments = List.filled(rows[0].size, unicode.Align.right)
+  alignments[1] = :left
+  alignments[alignments.size - 1] = :left
+  "Ranks are {label}, for the mix ({@mix})\n{unicode.format_table(rows, alignments).trim_end()}"
+}
+
+fn Standing.cells(self, places: Places) -> List<Text> {
   claim result.size == @score.terms.size + 4
   claim if @rank is :estimate(_) { result[0].starts_with("est. ") }
   claim if @score.is_estimate() { result[2].starts_with("est. ") }
-  claim if @score.is_under_100() { not result[2].contains("100") }
+  claim if @score.is_under_100() { not shows_100(result[2], places) }
   claim every at, term in @score.terms {
     (term.rate is :exact(_) or result[at + 3].starts_with("est. "))
-      and (term.rate.missed() == 0 or not result[at + 3].contains("100"))
+      and (term.rate.missed() == 0 or not shows_100(result[at + 3], places))
   }
 
-  var cells: List<Text> = [@rank.text(), @name, @score.text()]
-  for term in @score.terms { cells.push(term.rate.text()) }
+  var cells: List<Text> = [@rank.text(), @name, @score.printed(places)]
+  for term in @score.terms { cells.push(term.rate.printed(places)) }
   cells.push(if @score.weakest is some(weakest) { "{weakest.kind}" } else { "none" })
   cells
 }

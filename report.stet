@@ -1,7 +1,7 @@
 // What an examination found: detection rates by position, and an example of each missed mistake.
 import big { Nat }
 import unicode
-import ./figures { Figure, Tally }
+import ./figures { BadPlaces, Figure, Places, Tally, checked_places, shows_100, usual_places }
 import ./format { Format }
 import ./mistakes { Group, Kind, Mistake }
 
@@ -87,23 +87,32 @@ pub type Report {
 
 // Shows a table of detection rates, with a column for each kind and a row for each position.
 pub Report is Shown {
-  fn text(self) -> Text {
-    rows = @rows()
-    grid = unicode.format_table(rows, List.filled(rows[0].size, unicode.Align.right))
-    "Mistakes caught, {@basis}\n{grid.trim_end()}"
-  }
+  fn text(self) -> Text { @printed(usual_places) }
+}
+
+// Shows the table with 0 to 10 decimal places in each percentage.
+pub fn Report.to_text(self, places: Int) -> Text fails BadPlaces {
+  claim succeeds == (0 <= places <= 10)
+
+  @printed(checked_places(places))
+}
+
+fn Report.printed(self, places: Places) -> Text {
+  rows = @rows(places)
+  grid = unicode.format_table(rows, List.filled(rows[0].size, unicode.Align.right))
+  "Mistakes caught, {@basis}\n{grid.trim_end()}"
 }
 
 // Returns the table's cells: the headings, a row for each position, and then the overall rates.
-fn Report.rows(self) -> List<List<Text>> {
+fn Report.rows(self, places: Places) -> List<List<Text>> {
   claim result.size == @length + 2 and every row in result { row.size == @tallies.size + 1 }
 
   // After a miss, its kind's column has no 100% in the row of its position, or in the last.
   claim every miss in @misses {
     every column, kind in @tallies.keys() {
       if kind == miss.mistake.kind {
-        not result[miss.mistake.position + 1][column + 1].contains("100")
-          and not result[@length + 1][column + 1].contains("100")
+        not shows_100(result[miss.mistake.position + 1][column + 1], places)
+          and not shows_100(result[@length + 1][column + 1], places)
       }
     }
   }
@@ -119,23 +128,23 @@ fn Report.rows(self) -> List<List<Text>> {
   for position in 0..@length {
     invariant rows.size == position + 1 and rows[0].size == columns.size + 1
     invariant every at in 0..position {
-      shows(rows[at + 1], columns.map(rates => rates.by_position.get(at)))
+      shows(rows[at + 1], columns.map(rates => rates.by_position.get(at)), places)
     }
 
-    rows.push(row("{position}", columns.map(rates => rates.by_position.get(position))))
+    rows.push(row("{position}", columns.map(rates => rates.by_position.get(position)), places))
   }
 
-  rows.push(row("overall", columns.map(rates => some(rates.overall))))
+  rows.push(row("overall", columns.map(rates => some(rates.overall)), places))
   rows
 }
 
 // A kind that can't start at a position has no figure there.
-fn row(take heading: Text, figures: [Figure?]) -> List<Text> {
-  claim shows(result, figures)
+fn row(take heading: Text, figures: [Figure?], places: Places) -> List<Text> {
+  claim shows(result, figures, places)
 
   var cells: List<Text> = [heading]
   for figure in figures {
-    cells.push(if figure is some(rate) { rate.text() } else { "" })
+    cells.push(if figure is some(rate) { rate.printed(places) } else { "" })
   }
 
   cells

@@ -58,7 +58,7 @@ pub fn Score.to_text(self, places: Int) -> Text fails BadPlaces {
 internal fn Score.printed(self, places: Places) -> Text {
   claim result == @mean.printed(places)
   claim result.starts_with("est. ") == @is_estimate()
-  claim if @is_under_100() { not shows_100(result) }
+  claim if @is_under_100() { not shows_100(result, places) }
 
   @mean.printed(places)
 }

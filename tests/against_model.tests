@@ -180,7 +180,12 @@ fn expect_to_cover(
     .is_sorted()
 
   expect_one_pair_for_each_confusion(report)
-  expect_table_of_rates(report, length: scheme.allowed.size)
+  length = scheme.allowed.size
+  expect_table_of_rates("{report}", report, length, places: 2)
+
+  // This varies from one scheme to the next.
+  places = trials.size % 11
+  expect_table_of_rates(report.to_text(places), report, length, places)
 }
 
 // The places that a miss changes and the symbols there, whichever of its two codes was meant.
@@ -216,26 +221,28 @@ fn expect_one_pair_for_each_confusion(report: Report) {
   expect unlisted.is_empty()
 }
 
-fn cell(figure: Figure) -> Text {
+fn cell(figure: Figure, places: Int) -> Text {
   match figure {
-    :exact(tally) => percentage(tally)
-    :estimate(tally) => "est. {percentage(tally)}"
+    :exact(tally) => percentage(tally, places)
+    :estimate(tally) => "est. {percentage(tally, places)}"
   }
 }
 
-fn percentage(tally: Tally) -> Text {
-  model.percentage(tally.caught, tally.caught.add(tally.missed), places: 2)
+fn percentage(tally: Tally, places: Int) -> Text {
+  model.percentage(tally.caught, tally.caught.add(tally.missed), places)
 }
 
 // report.tests checks how the columns are lined up, so this ignores the spaces between them.
-fn expect_table_of_rates(report: Report, length: Int) {
+fn expect_table_of_rates(printed: Str, report: Report, length: Int, places: Int) {
   columns = report.rates()
   var rows: List<Text> = ["position {columns.map(rates => "{rates.kind}").join(" ")}"]
   for position in 0..length {
-    cells = columns.filter_map(rates => rates.by_position.get(position).map(cell))
+    cells =
+      columns.filter_map(rates => rates.by_position.get(position).map(rate => cell(rate, places)))
     rows.push("{position} {cells.join(" ")}")
   }
 
-  rows.push("overall {columns.map(rates => cell(rates.overall)).join(" ")}")
-  expect "{report}".lines()[1..].map(line => line.words().list().join(" ")) == rows
+  rows.push("overall {columns.map(rates => cell(rates.overall, places)).join(" ")}")
+  expect printed.lines()[0] == "Mistakes caught, {report.basis}"
+  expect printed.lines()[1..].map(line => line.words().list().join(" ")) == rows
 }

@@ -80,7 +80,8 @@ fn expect_right_ranking(candidates: [Candidate], weights: Map<Kind, Int>, places
   expect ranking.standings.size == candidates.size
 
   is_estimate = candidates.any(candidate => candidate.report.basis is :sample(_))
-  lines = "{ranking}".lines()
+  expect "{ranking}" == ranking.to_text(places: 2)
+  lines = ranking.to_text(places).lines()
   expect lines[0].starts_with(if is_estimate { "Ranks are estimated" } else { "Ranks are exact" })
 
   means = candidates.map(candidate => mean(candidate.report, weights))
@@ -97,11 +98,11 @@ fn expect_right_ranking(candidates: [Candidate], weights: Map<Kind, Int>, places
     expect_right_score(standing, candidate.report, weights, places)
 
     cells = weighted.map(
-      kind => candidate.report.rates_of(kind).map(rates => "{rates.overall}") else "n/a"
+      kind => candidate.report.rates_of(kind).map(rates => rates.overall.to_text(places)) else "n/a"
     )
     weakest = standing.score.weakest.map(found => "{found.kind}") else "none"
     expect lines[2 + better + tied_before].words().list().join(" ")
-      == "{rank} {candidate.name} {standing.score} {cells.join(" ")} {weakest}"
+      == "{rank} {candidate.name} {standing.score.to_text(places)} {cells.join(" ")} {weakest}"
   }
 }
 

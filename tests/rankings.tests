@@ -8,7 +8,7 @@ fn summary(ranking: Ranking) -> List<Text> {
   ranking.standings.map(standing => "{standing.rank} {standing.name} {standing.score}")
 }
 
-fn four_schemes() -> List<(Text, Report)> {
+pub fn four_schemes() -> List<(Text, Report)> {
   [
     ("1-3", count(weighted_sum(10, [1, 3]))),
     ("Luhn", count(luhn(10))),
@@ -35,7 +35,7 @@ test "equal scores share a rank and stay in my order, and the next rank skips" {
 }
 
 // Accepts the numbers that leave 1 when divided by 97, and perhaps the one that's all zeros.
-fn mod_97(length: Int, accepts_zeros: Bool) -> Report {
+pub fn mod_97(length: Int, accepts_zeros: Bool) -> Report {
   count(
     Machine.new(
       Format.new(digits, length),
