@@ -48,11 +48,7 @@ fn Tally.rounded(self, all: Int) -> Int? {
   require all >= 1
   claim (result is none) == (@caught.is_zero() and @missed.is_zero())
   claim if result is some(units) { 0 <= units <= all and (units == all) == @missed.is_zero() }
-  claim if result is some(units) {
-    made = @caught.value() + @missed.value()
-    nearest = (2 * @caught.value() * all + made) / (2 * made)
-    units == if @missed.is_zero() { nearest } else { min(nearest, all - 1) }
-  }
+  claim if result is some(units) { @rounds_to(units, all) and @is_within_one_of(units, all) }
 
   division = try @caught.mul(Nat.from_u64(u64(2 * all))).div_rem(@total())
   halves = division.quotient.to_u64() else panic("no more mistakes are caught than are made")
@@ -63,6 +59,7 @@ fn Tally.rounded(self, all: Int) -> Int? {
 fn Tally.percentage(self, places: Places) -> Text {
   claim if @missed.value() > 0 { not result.starts_with("100") }
   claim if @missed.value() > 0 and places <= 2 { not result.contains("100") }
+  claim @is_written_as(result, places)
 
   per_percent = Int(10).pow(places)
   units = @rounded(all: 100 * per_percent) else return "n/a"
@@ -92,6 +89,7 @@ pub Figure is Shown {
   fn text(self) -> Text {
     claim if self is :estimate(_) { result.starts_with("est. ") }
     claim if @missed() > 0 { not result.contains("100") }
+    claim @is_written_as(result, 2)
 
     @printed(usual_places)
   }
@@ -108,11 +106,57 @@ pub fn Figure.to_text(self, places: Int) -> Text fails BadPlaces {
 internal fn Figure.printed(self, places: Places) -> Text {
   claim result.starts_with("est. ") == (self is :estimate(_))
   claim if @missed() > 0 { not shows_100(result, places) }
+  claim @is_written_as(result, places)
 
   match self {
     :exact(tally) => tally.percentage(places)
     :estimate(tally) => "est. {tally.percentage(places)}"
   }
+}
+
+// The claims are written in terms of these definitions.
+
+spec fn Tally.made(self) -> Int { @caught.value() + @missed.value() }
+
+// Whether the rate is at most half a unit below `units`, and less than half a unit above, where
+// `all` units make 100%. If there's a miss, one unit under 100% also stands for all that's higher.
+spec fn Tally.rounds_to(self, units: Int, all: Int) -> Bool {
+  twice = 2 * @caught.value() * all
+  is_highest = @missed.value() > 0 and units == all - 1
+  (units == all) == (@missed.value() == 0)
+    and (2 * units - 1) * @made() <= twice
+    and (twice < (2 * units + 1) * @made() or is_highest)
+}
+
+// The harm to rule out is a figure that's a whole unit off, whichever way it was rounded.
+spec fn Tally.is_within_one_of(self, units: Int, all: Int) -> Bool {
+  (units - 1) * @made() < @caught.value() * all < (units + 1) * @made()
+}
+
+// Whether this text is the rate, rounded to just this many places.
+spec fn Tally.is_written_as(self, text: [u8], places: Int) -> Bool {
+  if @made() == 0 { return text == "n/a".bytes }
+  all = 100 * Int(10).power(places)
+  units_in(text, places) is some(units) and @rounds_to(units, all) and @is_within_one_of(units, all)
+}
+
+internal spec fn Figure.is_written_as(self, text: [u8], places: Int) -> Bool {
+  label = if self is :estimate(_) { "est. " } else { "" }
+  text.starts_with(label) and @tally().is_written_as(text[label.size..], places)
+}
+
+// Reads a percentage in units of its last place, so "98.80%" is 9880. It's none unless the text has
+// just this many places.
+spec fn units_in(text: [u8], places: Int) -> Int? {
+  end = text.size - 1
+  if end < 0 or text[end] != '%' { return none }
+  if places <= 0 { return text[..end].parse_digits(10) }
+
+  point = end - places - 1
+  if point < 0 or text[point] != '.' { return none }
+  whole = try text[..point].parse_digits(10)
+  fraction = try text[point + 1..end].parse_digits(10)
+  whole * Int(10).power(places) + fraction
 }
 
 // With three places or more, a "100" further on may be just some of them, as in "12.100%".

@@ -1,5 +1,6 @@
 // Rules that span several calls, and the closures that the generic functions are proved with.
 import ./checkdigit { Format, Machine, Miss, Mistake, Mix, Report, Sampling, StateLimit }
+import ./figures { shows_100 }
 import ./format { each_code_is_listed_once }
 import ./machine { valid_code_fits }
 import ./scoring { miss_lowers_score }
@@ -45,9 +46,28 @@ pub proof fn no_score_flatters(report: Report, mix: Mix, miss: Miss, weight: Int
     }
   }
 
-  claim if checkdigit.score(report, mix) returns score {
+  claim if checkdigit.score(report, mix) returns score and score.text() returns text {
     if report.basis is :sample(_) {
-      score.text().starts_with("est. ") and score.value() is not some(:exact(_))
+      text.starts_with("est. ") and score.value() is not some(:exact(_))
+    }
+  }
+
+  if checkdigit.score(report, mix) returns score {
+    if report.misses.has(miss) and mix.weights.has((miss.mistake.kind, weight)) {
+      miss_lowers_score(score, report, mix, miss, weight)
+    }
+  }
+}
+
+// Nor does it with any other number of places.
+pub proof fn no_places_flatter(report: Report, mix: Mix, miss: Miss, weight: Int, places: Int) {
+  claim if checkdigit.score(report, mix) returns score and score.to_text(places) returns text {
+    text.starts_with("est. ") == (report.basis is :sample(_))
+  }
+
+  claim if checkdigit.score(report, mix) returns score and score.to_text(places) returns text {
+    if report.misses.has(miss) and mix.weights.has((miss.mistake.kind, weight)) {
+      not shows_100(text, places)
     }
   }
 

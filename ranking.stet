@@ -92,6 +92,11 @@ fn Standing.cells(self, places: Places) -> List<Text> {
       and (term.rate.missed() == 0 or not shows_100(result[at + 3], places))
   }
 
+  // The places reach every percentage, and no other cell.
+  claim result[0] == @rank.text() and result[1] == @name and result[2] == @score.printed(places)
+  claim every at, term in @score.terms { result[at + 3] == term.rate.printed(places) }
+  claim result.last() == if @score.weakest is some(weakest) { weakest.kind.text() } else { "none" }
+
   var cells: List<Text> = [@rank.text(), @name, @score.printed(places)]
   for term in @score.terms { cells.push(term.rate.printed(places)) }
   cells.push(if @score.weakest is some(weakest) { "{weakest.kind}" } else { "none" })

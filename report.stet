@@ -123,6 +123,14 @@ fn Report.rows(self, places: Places) -> List<List<Text>> {
     }
   }
 
+  // Each cell is its own kind's figure at its own position, with these places.
+  claim if @rates() returns all {
+    shows(result[@length + 1], all.map(rates => some(rates.overall)), places)
+      and every at in 0..@length {
+        shows(result[at + 1], all.map(rates => rates.by_position.get(at)), places)
+      }
+  }
+
   columns = @rates()
   var rows: List<List<Text>> = [["position"] + columns.map(rates => "{rates.kind}")]
   for position in 0..@length {

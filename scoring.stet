@@ -42,6 +42,7 @@ pub Score is Shown {
   fn text(self) -> Text {
     claim if @is_estimate() { result.starts_with("est. ") }
     claim if @is_under_100() { not result.contains("100") }
+    claim @mean.is_written_as(result, 2)
 
     @mean.text()
   }
@@ -56,7 +57,7 @@ pub fn Score.to_text(self, places: Int) -> Text fails BadPlaces {
 }
 
 internal fn Score.printed(self, places: Places) -> Text {
-  claim result == @mean.printed(places)
+  claim @mean.is_written_as(result, places)
   claim result.starts_with("est. ") == @is_estimate()
   claim if @is_under_100() { not shows_100(result, places) }
 
