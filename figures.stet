@@ -50,10 +50,14 @@ fn Tally.rounded(self, all: Int) -> Int? {
   claim if result is some(units) { 0 <= units <= all and (units == all) == @missed.is_zero() }
   claim if result is some(units) { @rounds_to(units, all) and @is_within_one_of(units, all) }
 
+  if @missed.is_zero() {
+    return if @caught.is_zero() { none } else { all }
+  }
+
   division = try @caught.mul(Nat.from_u64(u64(2 * all))).div_rem(@total())
   halves = division.quotient.to_u64() else panic("no more mistakes are caught than are made")
   nearest = Int((halves + 1) / 2)
-  if nearest == all and not @missed.is_zero() { all - 1 } else { nearest }
+  min(nearest, all - 1)
 }
 
 fn Tally.percentage(self, places: Places) -> Text {
