@@ -19,7 +19,7 @@ fn ranks_many_reports() -> Bool {
     if standing.rank != :exact(place) or standing.name != "{given_at}" { return false }
   }
 
-  "{ranking}".lines().size == many + 2
+  "{ranking}".lines().size == many + 2 and ranking.to_text(places: 10).lines().size == many + 2
 }
 
 // Every gap has a weight, and Luhn misses all the swaps across the odd ones.
@@ -33,6 +33,8 @@ fn ranks_many_kinds() -> Bool {
   [first, second] = checkdigit.rank(reports, Mix.new(weights)).standings else return false
   first.name == "Verhoeff"
     and second.rank == :exact(2)
+    and second.score.to_text(places: 10) == "48.8888888889%"
+    and second.report.to_text(places: 10).lines().size == length + 3
     and second.score.weakest?.kind == :gap_swap(1)
     and second.score.left_out() == [:gap_swap(length - 1), :gap_swap(length)]
 }
