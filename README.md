@@ -73,8 +73,6 @@ A rate is the share that's caught, where each mistake counts once for each valid
 | `report.misses` | Each missed `mistake`, with its own `figure`, and an `intended` and a `typed` code. They're in order of kind, and then of position. |
 | `report.confusable_pairs()` | Those pairs without repeats: look-alikes first, and then the most often missed. |
 
-A percentage is rounded to the nearest from the exact figure, and a half goes up. The one exception is that a miss is never shown as 100%, so 99.996% prints as "99.99%".
-
 A figure is `:exact(tally)` or `:estimate(tally)`, so you have to match on its label to reach `tally.caught`, `tally.missed` or `tally.detection_rate()`. The counts are `big.Nat`s, which don't overflow. A sample can overlook a rare miss, so "est. 100.00%" only says that none was found.
 
 ## Choosing a scheme
@@ -124,6 +122,18 @@ Those weights are the usual mix, which applies unless you give another. It follo
 
 Ranks compare exact fractions, so two scores may print alike, or even have the same `value()`, and still differ in rank. Equal scores share a rank and stay in your order, as in 1, 1, 3, and "n/a" comes last. A rank is `:exact(place)`, or `:estimate(place)` if any of the reports is sampled. Scoring only reads a report, and never calls your validator. Ranking 20,000 small reports takes about 0.1 s.
 
+## Decimal places
+A rate, a score, a report or a ranking prints with two places. For any other number from 0 to 10, call its `to_text(places)`, which fails with `BadPlaces { places }` outside that range. Nothing is counted again.
+
+| With `report = count(luhn(16))` | Prints |
+|-|-|
+| `"{score(report)}"` | 98.80% |
+| `score(report).to_text(places: 0)` | 99% |
+| `score(report).to_text(places: 10)` | 98.8044184535% |
+| `report.to_text(places: 4)` | The table, with cells such as 100.0000%, 97.7778% and n/a |
+
+A percentage is rounded to the nearest from the exact figure, and a half goes up. The one exception is that **a miss is never shown as 100%.** So 99.996% prints as "99.99%", and with 0 places Verhoeff's score of 99.92% prints as "99%".
+
 ## How large a machine can be
 A machine may have 2,000 states at each position. Those are the different states that can be reached just after the symbol there is read, using only symbols that the format allows, whether or not a valid code passes through them. With more, `Machine.new` fails at once with `TooManyStates { max_states, position }`, for the first position that's over. Sixteen digits with the step `state * 10 + digit`, which forgets its modulus, give this:
 ```text
@@ -144,14 +154,16 @@ Luhn's check on 16 digits is counted in about 10 ms, and 34 letters and digits w
 - **No mistake is left out.** Both kinds of report cover each mistake once. A position's figure is the sum of its mistakes, the overall figure is the sum of the positions, and `misses` lists just those that were missed. If a mistake of an examined kind turns one valid code into another, `count` lists it.
 - **An estimate is true of its sample,** which has as many valid codes as you asked for. Each of its figures is an `:estimate`, whose text and whose cell in the table begin with "est.". Each figure from `count` is `:exact`.
 - **A miss has two different valid codes,** and exactly that mistake turns the first into the second. A mistake always changes its code, so a swap of equal symbols isn't one.
-- **A miss is never shown as 100%.** It counts in its own figure, its position's and the overall one. None of those has a detection rate of 1, or "100" in its text or its cell in the table.
+- **A miss is never shown as 100%.** It counts in its own figure, its position's and the overall one. None of those has a detection rate of 1, or reads as 100% in its text or its cell in the table, with any number of places.
 - **`confusable_pairs` loses nothing.** Each miss is there, or else its reverse or a look-alike or substitution of the same symbols at that position is. No two pairs repeat each other, and they're in order.
 - **A machine is the scheme that you described.** A format has the symbols, length and look-alikes that it was given. A machine accepts just the codes that fit it and that `step` and `accepts` pass, and `is_valid` never panics.
 - **A machine is refused just if a position has more states than its limit,** and the failure gives that limit and the first such position. All of the above holds whatever the limit is, so it changes no figure.
 - **A score is the weighted mean** of the report's overall rates, as an exact fraction, over the mix's kinds that aren't "n/a" or too wide. Its weakest kind and that kind's miss are as described above, ties included.
-- **A score hides no miss.** If the report has a miss of a weighted kind, the score's number isn't 1, and there's no "100" in its text or its cell in the table.
+- **A score hides no miss.** If the report has a miss of a weighted kind, the score's number isn't 1, and neither its text nor its cell in the table reads as 100%, with any number of places.
 - **A sample's score is an estimate,** in its number, its text and its cell. The ranks are estimates just if some report is sampled, and their text and cells then begin with "est.".
 - **A ranking has each report once,** with its own name and score. One scheme ranks above another exactly when its unrounded score is higher, or only the other's is "n/a". A rank is one more than the number of schemes above it. This rests on a check, made on every call, that the sort put the scores in order.
+- **A percentage is rounded as described above.** The text of a rate or a score has just the places that you asked for, or else two. Read back as a number, it's less than one unit of its last place from the exact figure. It's "n/a" just if there's no figure. A number of places is refused just if it's outside 0 to 10.
+- **The places change only the digits.** Each rate or score in a table's row is that same text, with its label. A ranking's row has the same rank, name and weakest kind with any number, and printing can't change a report or a ranking.
 - **A mix, a score or a ranking is refused just in the cases above,** and a mix has the weights that it was given. If a report can't be scored, the failure names the first such report and its narrowest such swap.
 
 **Where the proofs stop:**
@@ -171,6 +183,6 @@ Luhn's check on 16 digits is counted in about 10 ms, and 34 letters and digits w
 - That Luhn, Verhoeff and Damm are the published schemes, and the usual mix's weights.
 - That equal scores stay in your order, the list from `left_out`, and which error a bad mix or a ranking gives, unless it's for a report that can't be scored.
 - That a mix's kinds are in the same order as a report's columns, which the proofs about ties and the narrowest swap go by.
-- The value of a `detection_rate` or of a score's number, the digits of a percentage, and the rest of the printed text, such as the tables' headings and layout and that no cell is left blank.
+- The value of a `detection_rate` or of a score's number, and how a table is put together from its rows: their order in a ranking, the headings, the layout, and that the rows are given the number of places that you asked for.
 
-The tests compare both kinds of report, with their pairs and tables, with trying every mistake on random machines. Those have up to 40 positions with every width of gap, or up to 16 symbols and 60 states. The counts are also compared with the known rates of Luhn, Verhoeff, EAN-13 and ISBN-10. Scores, rankings and their tables are compared with a plain version, on random mixes and up to 30 counted and sampled reports.
+The tests compare both kinds of report, with their pairs and tables, with trying every mistake on random machines. Those have up to 40 positions with every width of gap, or up to 16 symbols and 60 states. The counts are also compared with the known rates of Luhn, Verhoeff, EAN-13 and ISBN-10. Scores, rankings and their tables are compared with a plain version, on random mixes and up to 30 counted and sampled reports. Percentages are compared with long division, for each number of places.
