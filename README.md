@@ -150,39 +150,39 @@ Luhn's check on 16 digits is counted in about 10 ms, and 34 letters and digits w
 
 ## What's proved, and what isn't
 **Proved,** for any length, alphabet and width of gap:
-- **The counts are exact.** Each figure from `count` is what you'd get by making each mistake in every code that the machine accepts. So is the number of valid codes, and `count` fails only if that's 0.
-- **No mistake is left out.** Both kinds of report cover each mistake once. A position's figure is the sum of its mistakes, the overall figure is the sum of the positions, and `misses` lists just those that were missed. If a mistake of an examined kind turns one valid code into another, `count` lists it.
-- **An estimate is true of its sample,** which has as many valid codes as you asked for. Each of its figures is an `:estimate`, whose text and whose cell in the table begin with "est.". Each figure from `count` is `:exact`.
+- **The counts are exact.** Each figure from `count` is `:exact`, and is what you'd get by making each mistake in every code that the machine accepts. The number of valid codes is exact too, and `count` fails only if that's 0.
+- **No mistake is left out.** A report, counted or sampled, covers each mistake of the examined kinds once. A position's figure is the sum of its mistakes, the overall figure is the sum of the positions, and `misses` lists just those that were missed. If such a mistake turns one valid code into another, `count` lists it.
+- **An estimate is true of its sample,** which has as many valid codes as you asked for. Each of its figures is an `:estimate`, and its text begins with "est.".
 - **A miss has two different valid codes,** and exactly that mistake turns the first into the second. A mistake always changes its code, so a swap of equal symbols isn't one.
-- **A miss is never shown as 100%.** It counts in its own figure, its position's and the overall one. None of those has a detection rate of 1, or reads as 100% in its text or its cell in the table, with any number of places.
-- **`confusable_pairs` loses nothing.** Each miss is there, or else its reverse or a look-alike or substitution of the same symbols at that position is. No two pairs repeat each other, and they're in order.
+- **A miss that was found is never shown as 100%.** It counts in its own figure, its position's and the overall one, and in any score that gives its kind a weight. None of those is 1 as a number, or 100% as text, with any number of places.
+- **`confusable_pairs` loses nothing.** Each miss has a pair that mixes up the same two symbols at the same position, though perhaps the other way round. A look-alike and a substitution may share one. No pair is repeated, and they're in order.
 - **A machine is the scheme that you described.** A format has the symbols, length and look-alikes that it was given. A machine accepts just the codes that fit it and that `step` and `accepts` pass, and `is_valid` never panics.
-- **A machine is refused just if a position has more states than its limit,** and the failure gives that limit and the first such position. All of the above holds whatever the limit is, so it changes no figure.
-- **A score is the weighted mean** of the report's overall rates, as an exact fraction, over the mix's kinds that aren't "n/a" or too wide. Its weakest kind and that kind's miss are as described above, ties included.
-- **A score hides no miss.** If the report has a miss of a weighted kind, the score's number isn't 1, and neither its text nor its cell in the table reads as 100%, with any number of places.
-- **A sample's score is an estimate,** in its number, its text and its cell. The ranks are estimates just if some report is sampled, and their text and cells then begin with "est.".
-- **A ranking has each report once,** with its own name and score. One scheme ranks above another exactly when its unrounded score is higher, or only the other's is "n/a". A rank is one more than the number of schemes above it. This rests on a check, made on every call, that the sort put the scores in order.
-- **A percentage is rounded as described above.** The text of a rate or a score has just the places that you asked for, or else two. Read back as a number, it's less than one unit of its last place from the exact figure. It's "n/a" just if there's no figure. A number of places is refused just if it's outside 0 to 10.
-- **The places change only the digits.** Each rate or score in a table's row is that same text, with its label. A ranking's row has the same rank, name and weakest kind with any number, and printing can't change a report or a ranking.
-- **A mix, a score or a ranking is refused just in the cases above,** and a mix has the weights that it was given. If a report can't be scored, the failure names the first such report and its narrowest such swap.
+- **A machine is refused exactly when a position has more states than its limit,** and the failure gives that limit and the first such position. The limit changes no figure.
+- **A score is the weighted mean** of the report's overall rates, as an exact fraction, over the mix's kinds that aren't "n/a" or too wide. Its weakest kind and that kind's miss are as described above.
+- **A score or rank from a sample is labeled.** A score is an estimate exactly when its report is sampled, and the ranks are when any report is. Their text then begins with "est.".
+- **A ranking has each report once,** best first, with its own name and score. One scheme ranks above another exactly when its unrounded score is higher, or only the other's is "n/a". A rank is one more than the number of schemes above it. This rests on a check, made on every call, that the sort put the scores in order.
+- **A rate or a score is rounded as described above.** Its text has the places that you asked for, or else two, and is less than one unit of its last place from the exact figure. It's "n/a" exactly when there's no figure. Only a number of places outside 0 to 10 is refused, and it always is.
+- **A mix, a score or a ranking is refused in just the cases above,** and a mix has the weights that it was given. If the failure is about a swap that wasn't examined, it names the narrowest, and for a ranking, the first report that lacks one.
 
 **Where the proofs stop:**
-- They're about calls that return. That `count`, `estimate`, `score` and `rank` don't panic is only tested, and nothing limits their time or memory.
-- A proof about a closure covers those that this package passes, so proved.stet passes tables and ports that can answer in any way. An estimate's label, and that it covers each mistake, are proved for any validator. Its counts and the validity of its codes are proved for one that has no effects.
-- That a machine follows its `step`, and when it's refused, are proved where the states are Ints, and `step` and `accepts` have no effects. The counts are proved for any machine.
-- They take the claims of Stet's `big`, `random` and std as given.
+- **A printed table is only tested.** The cells that go into it are proved: each rate or score has its label, is rounded as above and hides no miss, and the places change no rank, name or weakest kind. Turning those cells into text isn't proved. That includes the headings, the layout, the order of the rows, and using the number of places that you asked for.
+- **Your `step` and `accepts`.** That a machine follows them, and when it's refused, are proved if its states are Ints and those functions have no effects. For other states, such as tuples, that's only tested. The counts are proved for any machine, once it's built.
+- **Your validator.** An estimate's counts, and that its codes are valid, are proved if the validator has no effects, such as asking a server. Its labels, and that it covers each mistake, are proved for any validator.
+- **Panics, time and memory.** The proofs are about calls that return. Except for `machine.is_valid`, it's only tested that a call doesn't panic, and nothing limits its time or memory.
+- **Stet's own libraries.** The claims of `big`, `random` and std are taken as given.
 
-**Checked at run time:** that a `Mistake` which you build has two different symbols, that `max_states` is at least 1, that a ranking's scores were sorted, and the indexes and sums that the compiler couldn't prove safe. A failure panics.
+**Checked at run time,** with a panic if the check fails:
+- What you pass: `widest_gap` is at least 0, a gap, `max_states`, `codes` and `max_draws` are at least 1, and a `Mistake` that you build has two different symbols.
+- That a ranking's scores were sorted, and the indexes and sums that the compiler couldn't prove safe.
 
 **Only tested:**
 - That a sample is fair, and when `estimate` gives up. The proofs would allow a sample that repeats one code.
-- Which formats are refused, and that the others aren't.
-- That a machine follows its `step`, and when it's refused, if its states aren't Ints, such as tuples.
-- That the limit is 2,000 unless you give one, that `step` isn't called again once it's passed, and that two limits give the same example codes in the same order.
-- The order of `misses`, and that a weighted sum's time grows no faster than `widest_gap`.
+- The number that `detection_rate()` or `score.value()` gives, apart from never being 1 after a miss, and the text of a rank, a kind or a miss.
+- Which formats are refused, and which error a refused mix or ranking gives.
+- That the limit on states is 2,000 unless you give one, that `step` isn't called again once it's passed, and that two limits give the same example codes in the same order.
+- The order of `misses`, that equal scores stay in your order, and the list from `left_out`.
+- That a mix's kinds are in the same order as a report's columns. A tie for the weakest kind, and which swap is the narrowest, depend on that order.
 - That Luhn, Verhoeff and Damm are the published schemes, and the usual mix's weights.
-- That equal scores stay in your order, the list from `left_out`, and which error a bad mix or a ranking gives, unless it's for a report that can't be scored.
-- That a mix's kinds are in the same order as a report's columns, which the proofs about ties and the narrowest swap go by.
-- The value of a `detection_rate` or of a score's number, and how a table is put together from its rows: their order in a ranking, the headings, the layout, and that the rows are given the number of places that you asked for.
+- That the time to examine a weighted sum grows no faster than `widest_gap`.
 
 The tests compare both kinds of report, with their pairs and tables, with trying every mistake on random machines. Those have up to 40 positions with every width of gap, or up to 16 symbols and 60 states. The counts are also compared with the known rates of Luhn, Verhoeff, EAN-13 and ISBN-10. Scores, rankings and their tables are compared with a plain version, on random mixes and up to 30 counted and sampled reports. Percentages are compared with long division, for each number of places.
