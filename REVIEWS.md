@@ -21,3 +21,23 @@ Each of these looks deliberate or is documented, but could hurt a user.
 
 ### A line of NOTES.md says too much
 It says that a swap that's too wide for the code is plain "n/a" in any row of a ranking. But rank a sample of `luhn(1)`, and its neighbor swap is "est. n/a", beside a plain "n/a" for its swap across 1. The ticket asks for "est. n/a" from a sample, so this isn't counted as a bug.
+
+## 2027-01-09, of commit e7970b5
+**No bug was found.** This review looked where the one above didn't, and that one's points are still open.
+
+### What was tried
+All of it went through a separate program that added the package.
+- **Real schemes,** counted: Brazil's CPF, Sweden's personal number with its date, Spain's DNI, a British IBAN and a passport's second line. Both codes of every miss passed a validator written in Python. Three schemes shaped like ISO 7064's and Code 128's were also counted, for their time.
+- **States that aren't numbers:** a variant, a record, a text, lists and an optional. On six small schemes with every gap, the counts, misses and example codes agreed with brute force, and no confusable pair was repeated.
+- **The numbers** from `detection_rate()` and `score.value()` were the nearest floats to the exact fractions in all of those, and in Luhn of 400 digits. One miss in 10^400 stays under 1.
+- **Sampling:** extreme seeds, the same seed twice, the edge of `max_draws`, a validator that fails part of the way or calls `estimate` itself, and eight tasks that count and sample one machine at once. A million codes took 36 s, which is ten times as long as 100,000, and 1,000 codes of 500 digits took 29 s.
+- **Gaps that the README names:** a step with effects isn't called past the limit, and four limits give the same misses in the same order. Bad formats and mixes gave the right errors, and `left_out` the right kinds.
+- **As a dependency,** `stet prove deps` proves all 227 claims, and a release of the caller prints what `stet run` does.
+
+### For the owner to decide
+Each of these is documented or looks deliberate, but could hurt a user.
+1. **A standard scheme with 36 states takes five minutes to count with every gap.** That's ISO 7064's MOD 37,36 on 24 letters and digits. It took 0.4 s with a `widest_gap` of 1, 12 s with 4, and 292 s with 22, where a sample takes 0.6 s. The README warns of this for weights that don't depend on the position alone. Is the warning enough?
+2. **A huge length ends the program, where it could be refused.** `luhn(79927398713)`, which passes a code in place of its length, stops at once with "The program ran out of memory." A length of -1 or 2^63 - 1 is a failure that can be caught. Should a length have a limit?
+3. **Whether a sample succeeds can depend on its seed.** Take 16 digits that leave 1 when divided by 131,071. Seeds 1 and 2 give a report in 5 s, but seed 3 and the default of 0 give up after 3 to 5 s, and the codes drawn so far are lost. The error does say to raise `max_draws`. Should the default be higher once a valid code has been found?
+4. **A machine that accepts only one state can be costly too.** Take 16 digits whose last is the number before it, modulo 1,999 and then modulo 10. It took 18 s and 1.25 GB. This is the first point of the review above, but the README's examples suggest that it takes many accepted states.
+5. **The largest Int doesn't mean "no limit".** Passing 2^63 - 1 as `widest_gap`, `max_states` or `max_draws` panics, or doesn't compile if it's a constant. They stop at 2^56, and the README gives only their lower bounds.
