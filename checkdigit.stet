@@ -84,6 +84,7 @@ pub fn estimate<E>(
 ) -> Report fails ValidCodesTooRare | E {
   claim if succeeds { result.basis is :sample(codes) and codes == sampling.codes }
   claim if succeeds { result.is_complete(format, widest_gap) }
+  claim if succeeds { result.lists_unasked(format) }
 
   // The figures are what trying each mistake gives, in that many valid codes.
   claim if succeeds {

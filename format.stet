@@ -160,6 +160,13 @@ pub spec fn Format.look_alike(self, a: Char, b: Char) -> Bool {
   a != b and any group in @look_alikes { group.has(a) and group.has(b) }
 }
 
+// Whether a character looks like a symbol that some position allows, and isn't allowed there.
+pub spec fn Format.is_unfit_look_alike(self, other: Char) -> Bool {
+  any symbols in @allowed {
+    not symbols.has(other) and any symbol in symbols { @look_alike(symbol, other) }
+  }
+}
+
 pub spec fn Format.value_of(self, symbol: Char) -> Int { @alphabet.find(symbol) else -1 }
 
 // Lists every code that the format allows, however many there are.

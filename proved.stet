@@ -109,6 +109,19 @@ pub fn estimate_by_asking(format: Format, widest_gap: Size, sampling: Sampling) 
     result.basis is :sample(_) and result.is_complete(format, widest_gap)
   }
 
+  // The harm to rule out: a look-alike counts as caught without a question to the validator, and
+  // the report doesn't name it. This doesn't rely on the definition of the list.
+  claim if succeeds {
+    every outcome in result.outcomes {
+      mistake = outcome.mistake
+      every code: List<Char> {
+        if mistake.kind is :look_alike and format.allows(code) and mistake.can_be_made_in(code) {
+          format.allows(mistake.applied_to(code)) or result.unasked_look_alikes.has(mistake.typed)
+        }
+      }
+    }
+  }
+
   checkdigit.estimate(
     format,
     code => Validator.is_valid(code) else fail NoAnswer {},

@@ -60,10 +60,15 @@ pub type Report {
   tallies: Map<Kind, List<Tally>>,
   // These are in order of kind, and then of position.
   pub readonly misses: List<Miss>,
+  // The characters that look like a symbol, but aren't allowed in its place, in order of code
+  // point. A sample counts them as caught without asking the validator. A count has none.
+  pub readonly unasked_look_alikes: List<Char>,
   // Each mistake that was recorded, whether it was missed or not.
   pub readonly outcomes: ProofOnly<List<Outcome>>,
 }
   claim every miss in @misses { (miss.figure is :estimate(_)) == (@basis is :sample(_)) }
+  claim @basis is :sample(_) or @unasked_look_alikes.size == 0
+  claim @unasked_look_alikes.is_sorted() and @unasked_look_alikes.all_distinct(other => other)
 
   // The misses are just the mistakes that were ever missed.
   claim is_permutation(
@@ -178,7 +183,14 @@ internal fn Report.new(take basis: Basis, format: Format, widest_gap: Size) -> R
     tallies[kind] = List.filled(format.length() - kind.span(), Tally {})
   }
 
-  Report { basis, length: format.length(), tallies, misses: [], outcomes: proof_only([]) }
+  Report {
+    basis,
+    length: format.length(),
+    tallies,
+    misses: [],
+    unasked_look_alikes: [],
+    outcomes: proof_only([]),
+  }
 }
 
 // Records what became of one mistake. It can't be recorded as missed without an example.
@@ -386,6 +398,13 @@ pub spec fn Report.times_recorded(self, mistake: Mistake) -> Int {
 pub spec fn Report.is_complete(self, format: Format, widest_gap: Int) -> Bool {
   @has_room_for(format, widest_gap) and every mistake: Mistake {
     @times_recorded(mistake) == if mistake.is_examined(format, widest_gap) { 1 } else { 0 }
+  }
+}
+
+// Whether the report lists just the look-alikes that don't fit the format.
+pub spec fn Report.lists_unasked(self, format: Format) -> Bool {
+  every other: Char {
+    @unasked_look_alikes.has(other) == format.is_unfit_look_alike(other)
   }
 }
 

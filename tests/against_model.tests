@@ -92,14 +92,16 @@ fn expect_right_count(scheme: Scheme, widest_gap: Size) {
   report = checkdigit.count(machine, widest_gap)
   expect report.basis == :all_codes(Nat.from_u64(u64(codes.size)))
   expect_to_cover(report, scheme, codes, widest_gap, label: tally => :exact(tally))
+  expect report.unasked_look_alikes.is_empty()
 }
 
 fn expect_right_estimate(scheme: Scheme, widest_gap: Size, sampling: Sampling) {
   if scheme.valid_codes().is_empty() { return }
 
   // The sample is drawn first, so it's the first codes that are accepted.
-  var accepted = List<List<Char>>()
+  var accepted = List<List<Char>>(), asked = Set<List<Char>>()
   report = checkdigit.estimate(format_of(scheme), code => {
+    asked.add(code.char_list())
     is_valid = scheme.is_valid(code.char_list())
     if is_valid { accepted.push(code.char_list()) }
     is_valid
@@ -108,6 +110,14 @@ fn expect_right_estimate(scheme: Scheme, widest_gap: Size, sampling: Sampling) {
   expect report.basis == :sample(sampling.codes)
   codes = accepted.first_items(sampling.codes)
   expect_to_cover(report, scheme, codes, widest_gap, label: tally => :estimate(tally))
+  expect report.unasked_look_alikes == scheme.unfit_look_alikes()
+
+  // Each look-alike that was counted was either put to the validator, or is named.
+  for typo in codes.flat_map(code => scheme.typos(code, widest_gap)) {
+    if typo.kind is :look_alike and not asked.has(typo.typed) {
+      expect report.unasked_look_alikes.has(typo.typed[typo.position])
+    }
+  }
 }
 
 fn format_of(scheme: Scheme) -> Format {
@@ -243,6 +253,11 @@ fn expect_table_of_rates(printed: Str, report: Report, length: Int, places: Int)
   }
 
   rows.push("overall {columns.map(rates => cell(rates.overall, places)).join(" ")}")
+  if not report.unasked_look_alikes.is_empty() {
+    names = report.unasked_look_alikes.map(other => "{other}").join(", ")
+    rows.push("Look-alikes counted as caught without asking the validator: {names}")
+  }
+
   expect printed.lines()[0] == "Mistakes caught, {report.basis}"
   expect printed.lines()[1..].map(line => line.words().list().join(" ")) == rows
 }

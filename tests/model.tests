@@ -100,6 +100,14 @@ pub fn Scheme.state_counts(self) -> List<Int> {
   counts
 }
 
+// Returns each character that looks like a symbol of some position, and isn't allowed there.
+pub fn Scheme.unfit_look_alikes(self) -> List<Char> {
+  Set.of(@look_alikes.join("").char_list()).keys().sorted().filter(other => {
+    alike = @look_alikes.filter(group => group.contains("{other}")).join("").char_list()
+    @allowed.any(symbols => not symbols.has(other) and alike.any(symbol => symbols.has(symbol)))
+  })
+}
+
 pub data Typo { kind: Kind, position: Int, typed: List<Char> }
 
 // Returns every way to mistype a code.
