@@ -16,12 +16,14 @@
 10. A score is 100% only if no mistake that it covers was missed.
 11. A printed percentage is less than one unit of its last place away from the unrounded figure.
 12. The number of places changes only the digits that are printed, and never a count, a rank, the order of the rows or a label.
+13. A sampled report names every character that it counted as a caught look-alike without asking my validator.
 
 ## Other rules
 - A doubled-symbol error is the twin error, as in 33 for 44. Typing a symbol twice isn't examined, since the length always catches it, and 122 for 112 is a substitution.
 - A gap is one symbol, as in 321 for 123, unless I ask for wider ones too. Each width is reported separately.
 - One missed error is a kind, a position and two symbols, such as "09 swapped at position 3". It comes with the number of codes that it's missed in, and one pair of them.
 - A look-alike from outside the format is always caught, and my validator isn't asked about it.
+- In the line that names those look-alikes, a character that's unsafe to print, such as a newline, is written as its code point, as in "U+000A". The list that my program reads has the character itself.
 - An estimate gives the size of its sample, and no margin of error.
 - A machine is refused at the first state that's over its limit, and my step isn't called again. It's never sampled in place of being counted.
 - A symbol is one Unicode code point, so a letter with a combining accent is two symbols.

@@ -57,7 +57,10 @@ doubled symbol: est. 93.26%
 | `:gap_swap(gap)` | 132 typed as 231, for a gap of 1. Pass `widest_gap` to examine wider ones too |
 | `:doubled` | 11 typed as 22 |
 
-A mistake is missed if it turns a valid code into another valid code. A code that doesn't fit the format is never valid, and your function isn't asked about it. So if it reads O as 0, put O in the alphabet, or each O that's typed will count as caught.
+A mistake is missed if it turns a valid code into another valid code. A code that doesn't fit the format is never valid, and your function isn't asked about it. So if it reads O as 0, put O in the alphabet, or each O that's typed will count as caught. A sampled report lists such look-alikes, and if there are any, its table ends with a line that names them:
+```text
+Look-alikes counted as caught without asking the validator: I, L, O
+```
 
 A rate is the share that's caught, where each mistake counts once for each valid code that it can be made in. Positions count from 0 at the left, and a mistake belongs to the first one that it changes.
 
@@ -71,6 +74,7 @@ A rate is the share that's caught, where each mistake counts once for each valid
 | `estimate(format, is_valid, widest_gap, sampling)` | Draws valid codes at random, and makes every mistake in each. `Sampling` sets how many `codes` (1,000), the `seed`, and `max_draws` (a million), the number of invalid codes in a row after which it fails. |
 | `report.rates()`, `report.rates_of(kind)` | Each kind's `overall` figure, and its figures `by_position`. |
 | `report.misses` | Each missed `mistake`, with its own `figure`, and an `intended` and a `typed` code. They're in order of kind, and then of position. |
+| `report.unasked_look_alikes` | Each character that looks like a symbol which some position allows, and isn't itself allowed there, once and in order of code point. It depends on the format alone, and is empty in a counted report. |
 | `report.confusable_pairs()` | Those pairs without repeats: look-alikes first, and then the most often missed. |
 
 A figure is `:exact(tally)` or `:estimate(tally)`, so you have to match on its label to reach `tally.caught`, `tally.missed` or `tally.detection_rate()`. The counts are `big.Nat`s, which don't overflow. A sample can overlook a rare miss, so "est. 100.00%" only says that none was found.
@@ -153,6 +157,7 @@ Luhn's check on 16 digits is counted in about 10 ms, and 34 letters and digits w
 - **The counts are exact.** Each figure from `count` is `:exact`, and is what you'd get by making each mistake in every code that the machine accepts. The number of valid codes is exact too, and `count` fails only if that's 0.
 - **No mistake is left out.** A report, counted or sampled, covers each mistake of the examined kinds once. A position's figure is the sum of its mistakes, the overall figure is the sum of the positions, and `misses` lists just those that were missed. If such a mistake turns one valid code into another, `count` lists it.
 - **An estimate is true of its sample,** which has as many valid codes as you asked for. Each of its figures is an `:estimate`, and its text begins with "est.".
+- **A sample lists each look-alike that doesn't fit the format,** which are those that your validator isn't asked about. `unasked_look_alikes` has just the characters described above, once each and in order, and a count's is empty.
 - **A miss has two different valid codes,** and exactly that mistake turns the first into the second. A mistake always changes its code, so a swap of equal symbols isn't one.
 - **A miss that was found is never shown as 100%.** It counts in its own figure, its position's and the overall one, and in any score that gives its kind a weight. None of those is 1 as a number, or 100% as text, with any number of places.
 - **`confusable_pairs` loses nothing.** Each miss has a pair that mixes up the same two symbols at the same position, though perhaps the other way round. A look-alike and a substitution may share one. No pair is repeated, and they're in order.
@@ -165,9 +170,9 @@ Luhn's check on 16 digits is counted in about 10 ms, and 34 letters and digits w
 - **A mix, a score or a ranking is refused in just the cases above,** and a mix has the weights that it was given. If the failure is about a swap that wasn't examined, it names the narrowest, and for a ranking, the first report that lacks one.
 
 **Where the proofs stop:**
-- **A printed table is only tested.** The cells that go into it are proved: each rate or score has its label, is rounded as above and hides no miss, and the places change no rank, name or weakest kind. Turning those cells into text isn't proved. That includes the headings, the layout, the order of the rows, and using the number of places that you asked for.
+- **A printed table is only tested.** The cells that go into it are proved: each rate or score has its label, is rounded as above and hides no miss, and the places change no rank, name or weakest kind. Turning those cells into text isn't proved. That includes the headings, the layout, the order of the rows, the line of look-alikes, and using the number of places that you asked for.
 - **Your `step` and `accepts`.** That a machine follows them, and when it's refused, are proved if its states are Ints and those functions have no effects. For other states, such as tuples, that's only tested. The counts are proved for any machine, once it's built.
-- **Your validator.** An estimate's counts, and that its codes are valid, are proved if the validator has no effects, such as asking a server. Its labels, and that it covers each mistake, are proved for any validator.
+- **Your validator.** An estimate's counts, and that its codes are valid, are proved if the validator has no effects, such as asking a server. Its labels, its list of look-alikes, and that it covers each mistake, are proved for any validator.
 - **Panics, time and memory.** The proofs are about calls that return. Except for `machine.is_valid`, it's only tested that a call doesn't panic, and nothing limits its time or memory.
 - **Stet's own libraries.** The claims of `big`, `random` and std are taken as given.
 
@@ -177,6 +182,7 @@ Luhn's check on 16 digits is counted in about 10 ms, and 34 letters and digits w
 
 **Only tested:**
 - That a sample is fair, and when `estimate` gives up. The proofs would allow a sample that repeats one code.
+- That your validator is asked about each look-alike that fits the format, and about no code that doesn't.
 - The number that `detection_rate()` or `score.value()` gives, apart from never being 1 after a miss, and the text of a rank, a kind or a miss.
 - Which formats are refused, and which error a refused mix or ranking gives.
 - That the limit on states is 2,000 unless you give one, that `step` isn't called again once it's passed, and that two limits give the same example codes in the same order.

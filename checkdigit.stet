@@ -75,7 +75,8 @@ pub fn count(scheme: Machine, widest_gap: Size = 1) -> Report fails NoValidCodes
 
 // Makes every mistake in a random sample of valid codes. `is_valid` is only asked about codes that
 // fit the format, and has to give the same answer each time for the same code. If it fails, so does
-// this call.
+// this call. A look-alike that doesn't fit counts as caught, and is in the report's
+// `unasked_look_alikes`.
 pub fn estimate<E>(
   format: Format,
   is_valid: fn(Str) -> Bool fails E,

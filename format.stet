@@ -131,6 +131,25 @@ pub fn Format.look_alikes_of(self, symbol: Char) -> List<Char> {
   others
 }
 
+// Returns the characters that look like a symbol which some position allows, and aren't allowed
+// there, in order of code point.
+internal fn Format.unfit_look_alikes(self) -> List<Char> {
+  claim every other: Char { result.has(other) == @is_unfit_look_alike(other) }
+  claim result.is_sorted() and result.all_distinct(other => other)
+
+  var unfit = Set<Char>()
+  for position, symbols in @allowed {
+    invariant every other: Char {
+      unfit.has(other) == any earlier in @allowed[..position] { @is_unfit_among(earlier, other) }
+    }
+
+    groups = @look_alikes.filter(group => group.any(symbol => symbols.has(symbol)))
+    unfit.extend(groups.flat_map(group => group.filter(other => not symbols.has(other))))
+  }
+
+  unfit.keys().sorted()
+}
+
 fn distinct_symbols(text: Str) -> List<Char> fails FormatError {
   claim if succeeds {
     result == text.char_list() and result.all_distinct(symbol => symbol)
@@ -162,9 +181,11 @@ pub spec fn Format.look_alike(self, a: Char, b: Char) -> Bool {
 
 // Whether a character looks like a symbol that some position allows, and isn't allowed there.
 pub spec fn Format.is_unfit_look_alike(self, other: Char) -> Bool {
-  any symbols in @allowed {
-    not symbols.has(other) and any symbol in symbols { @look_alike(symbol, other) }
-  }
+  any symbols in @allowed { @is_unfit_among(symbols, other) }
+}
+
+spec fn Format.is_unfit_among(self, symbols: [Char], other: Char) -> Bool {
+  not symbols.has(other) and any symbol in symbols { @look_alike(symbol, other) }
 }
 
 pub spec fn Format.value_of(self, symbol: Char) -> Int { @alphabet.find(symbol) else -1 }

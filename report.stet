@@ -90,7 +90,8 @@ pub type Report {
     }
   }
 
-// Shows a table of detection rates, with a column for each kind and a row for each position.
+// Shows a table of detection rates, with a column for each kind and a row for each position. Any
+// look-alikes that the validator wasn't asked about are named below it.
 pub Report is Shown {
   fn text(self) -> Text { @printed(usual_places) }
 }
@@ -105,7 +106,16 @@ pub fn Report.to_text(self, places: Int) -> Text fails BadPlaces {
 fn Report.printed(self, places: Places) -> Text {
   rows = @rows(places)
   grid = unicode.format_table(rows, List.filled(rows[0].size, unicode.Align.right))
-  "Mistakes caught, {@basis}\n{grid.trim_end()}"
+  shown = "Mistakes caught, {@basis}\n{grid.trim_end()}"
+  if @unasked_look_alikes.is_empty() { return shown }
+  names = @unasked_look_alikes.map(name_of).join(", ")
+  "{shown}\nLook-alikes counted as caught without asking the validator: {names}"
+}
+
+// A character that could break the line, such as a newline, is named by its code point.
+fn name_of(character: Char) -> Text {
+  if not character.is_unsafe_to_print() { return "{character}" }
+  "U+{Int(character).hex(4).upper_ascii()}"
 }
 
 // Returns the table's cells: the headings, a row for each position, and then the overall rates.
@@ -170,6 +180,7 @@ internal data Codes { count: Nat, example: List<Char> }
 internal fn Report.new(take basis: Basis, format: Format, widest_gap: Size) -> Report {
   claim result.basis == basis and result.outcomes.size == 0 and result.misses.size == 0
   claim result.has_room_for(format, widest_gap)
+  claim if basis is :sample(_) { result.lists_unasked(format) }
 
   kinds = mistakes.kinds(format, widest_gap)
   var tallies = Map<Kind, List<Tally>>()
@@ -183,12 +194,13 @@ internal fn Report.new(take basis: Basis, format: Format, widest_gap: Size) -> R
     tallies[kind] = List.filled(format.length() - kind.span(), Tally {})
   }
 
+  unasked_look_alikes = if basis is :sample(_) { format.unfit_look_alikes() } else { [] }
   Report {
     basis,
     length: format.length(),
     tallies,
     misses: [],
-    unasked_look_alikes: [],
+    unasked_look_alikes,
     outcomes: proof_only([]),
   }
 }

@@ -42,6 +42,8 @@ internal fn estimate<E>(
     result.basis == :sample(sampling.codes) and result.is_complete(format, widest_gap)
   }
 
+  claim if succeeds { result.lists_unasked(format) }
+
   var rng = random.new(sampling.seed), sample = List<List<Char>>()
   for drawn in 0..sampling.codes {
     invariant sample.size == drawn and every code in sample { is_accepted(format, is_valid, code) }
@@ -53,7 +55,7 @@ internal fn estimate<E>(
   groups = mistakes.groups(format, widest_gap)
   for done, group in groups {
     invariant report.basis == :sample(sampling.codes) and report.has_room_for(format, widest_gap)
-    invariant report.covers(groups[..done], format)
+    invariant report.covers(groups[..done], format) and report.lists_unasked(format)
 
     // All that's recorded so far is true of the sample.
     invariant is_from(report, sample, format, is_valid)

@@ -1,10 +1,11 @@
 // What's known of a report while it's being filled in, and why its rates show each of its misses.
 part of report
 
-// Whether two reports have the same basis, kinds and positions.
+// Whether two reports have the same basis, kinds, positions and unasked look-alikes.
 internal spec fn Report.has_same_heading(self, other: Report) -> Bool {
   @basis == other.basis
     and @length == other.length
+    and @unasked_look_alikes == other.unasked_look_alikes
     and every kind: Kind { @tallies.get(kind)?.size == other.tallies.get(kind)?.size }
 }
 

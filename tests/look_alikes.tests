@@ -1,5 +1,5 @@
 // A look-alike that doesn't fit the format counts as caught, and a sampled report has to say so.
-import checkdigit { Format, Report, estimate }
+import checkdigit { Format, Report, Sampling, count, estimate, luhn, rank }
 
 const heading = "Look-alikes counted as caught without asking the validator:"
 
@@ -13,6 +13,7 @@ fn sample_of_lenient_hex() -> Report {
 
 test "a sample's table ends with the look-alikes that the validator wasn't asked about" {
   report = sample_of_lenient_hex()
+  expect report.unasked_look_alikes == ['O']
   expect "{report}" == """
     Mistakes caught, estimated from a sample of valid codes (1000)
     position  substitution    look-alike  neighbor swap  swap across 1  doubled symbol
@@ -25,4 +26,56 @@ test "a sample's table ends with the look-alikes that the validator wasn't asked
     """
 
   for places in 0..=10 { expect report.to_text(places).ends_with("%\n{heading} O") }
+}
+
+test "the list is in order, has no repeats, and leaves out a group that no position allows" {
+  format = Format.new("0123456789ABCDEFGHJKMNPQRSTVWXYZ", 6, ["0OD", "1LI", "QO", "Uu"])
+  report = estimate(format, _ => true)
+  expect report.unasked_look_alikes == ['I', 'L', 'O']
+  expect "{report}".ends_with("\n{heading} I, L, O")
+}
+
+test "the list depends on what each position allows, and not on the codes that were drawn" {
+  format = Format.new("01OI", 2, ["0O", "1I"]).allowing("OI", 0, 0).allowing("01", 1, 1)
+  report = estimate(format, _ => true, sampling: Sampling { codes: 1 })
+  expect report.unasked_look_alikes == ['0', '1', 'I', 'O']
+}
+
+test "a sample whose look-alikes all fit has no more than its table" {
+  format = Format.new("0123456789", 4, ["17", "38"])
+  report = estimate(format, code => code.to_int() is some(number) and number % 7 == 0)
+  expect report.unasked_look_alikes.is_empty()
+  expect "{report}" == """
+    Mistakes caught, estimated from a sample of valid codes (1000)
+    position  substitution    look-alike  neighbor swap  swap across 1  doubled symbol
+           0   est. 93.34%  est. 100.00%    est. 93.90%    est. 93.53%     est. 93.22%
+           1   est. 93.22%  est. 100.00%    est. 93.66%    est. 93.76%     est. 92.96%
+           2   est. 93.36%  est. 100.00%    est. 94.25%                    est. 92.82%
+           3   est. 93.27%  est. 100.00%
+     overall   est. 93.30%  est. 100.00%    est. 93.94%    est. 93.65%     est. 92.99%
+    """
+}
+
+test "a count lists no look-alikes" {
+  report = count(luhn(4, ["0O"]))
+  expect report.unasked_look_alikes.is_empty()
+  expect "{report}" == """
+    Mistakes caught, counted exactly over all valid codes (1000)
+    position  substitution  look-alike  neighbor swap  swap across 1  doubled symbol
+           0       100.00%     100.00%         97.78%          0.00%          93.33%
+           1       100.00%     100.00%         97.78%          0.00%          93.33%
+           2       100.00%     100.00%         97.78%                         93.33%
+           3       100.00%     100.00%
+     overall       100.00%     100.00%         97.78%          0.00%          93.33%
+    """
+}
+
+test "a ranking doesn't print the list" {
+  expect "{rank([("hex", sample_of_lenient_hex())])}".lines().size == 3
+}
+
+test "a look-alike can't break the last line" {
+  report = estimate(Format.new("01", 1, ["1\nç\t"]), _ => true)
+  expect report.unasked_look_alikes == ['\t', '\n', 'ç']
+  expect "{report}".lines().last() == "{heading} U+0009, U+000A, ç"
 }
