@@ -1,0 +1,28 @@
+import checkdigit { Format, FormatError, damm, luhn, verhoeff }
+import tasks
+import ./schemes { digits }
+
+// Every public call that's given a length.
+type Maker = own | by_luhn | by_verhoeff | by_damm
+
+fn Maker.format(self, length: Int) -> Format fails FormatError {
+  match self {
+    :own => Format.new(digits, length)
+    :by_luhn => luhn(length).format
+    :by_verhoeff => verhoeff(length).format
+    :by_damm => damm(length).format
+  }
+}
+
+// Returns the length of what was built. The test fails if that takes a second, or much memory.
+fn Maker.promptly(self, length: Int) -> Int {
+  limits = tasks.Limits { cpu: :total(1s), memory: 64 << 20 }
+  tasks.isolated(limits, f: () => @format(length).length())
+}
+
+test "a length over 1,000 is refused at once" {
+  length = each(1001, 12345678, 79927398713)
+  expect each(Maker.all).promptly(length) fails FormatError.bad_length(length)
+}
+
+test "a length of 1,000 is built" { expect each(Maker.all).format(1000).length() == 1000 }
