@@ -133,13 +133,19 @@ pub fn rank(take reports: List<(Text, Report)>, mix: Mix = Mix.usual()) -> Ranki
 // the last is the check digit. `look_alikes` is as for `Format.new`.
 
 pub fn luhn(length: Int, look_alikes: [Text] = []) -> Machine fails FormatError {
+  claim succeeds == (1 <= length <= 1000)
+
   well_known.luhn(length, look_alikes)
 }
 
 pub fn verhoeff(length: Int, look_alikes: [Text] = []) -> Machine fails FormatError {
+  claim succeeds == (1 <= length <= 1000)
+
   well_known.verhoeff(length, look_alikes)
 }
 
 pub fn damm(length: Int, look_alikes: [Text] = []) -> Machine fails FormatError {
+  claim succeeds == (1 <= length <= 1000)
+
   well_known.damm(length, look_alikes)
 }

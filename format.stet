@@ -31,6 +31,7 @@ pub type Format {
   allowed: List<List<Char>>,
   look_alikes: List<List<Char>>,
 }
+  claim 1 <= @allowed.size <= 1000
   claim every symbols in @allowed { symbols.all_distinct(symbol => symbol) }
 
 // Describes codes of `length` symbols, each of which is a character of `alphabet`. Each text in
@@ -38,6 +39,11 @@ pub type Format {
 // needn't be in the alphabet.
 pub fn Format.new(alphabet: Str, length: Int, look_alikes: [Text] = []) -> Format
     fails FormatError {
+  claim succeeds == (is_alphabet(alphabet) and 1 <= length <= 1000)
+  claim if fails and is_alphabet(alphabet) {
+    fails FormatError.bad_length(given) and given == length
+  }
+
   claim if succeeds {
     result.alphabet == alphabet.char_list() and result.length() == length
   }
@@ -151,6 +157,7 @@ internal fn Format.unfit_look_alikes(self) -> List<Char> {
 }
 
 fn distinct_symbols(text: Str) -> List<Char> fails FormatError {
+  claim succeeds == is_alphabet(text)
   claim if succeeds {
     result == text.char_list() and result.all_distinct(symbol => symbol)
   }
@@ -166,6 +173,10 @@ fn distinct_symbols(text: Str) -> List<Char> fails FormatError {
 }
 
 // The claims are written in terms of these definitions.
+
+pub spec fn is_alphabet(text: Str) -> Bool {
+  not text.is_empty() and text.char_list().all_distinct(symbol => symbol)
+}
 
 pub spec fn Format.allows_at(self, position: Int, symbol: Char) -> Bool {
   0 <= position < @allowed.size and @allowed[position].has(symbol)

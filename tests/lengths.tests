@@ -26,3 +26,12 @@ test "a length over 1,000 is refused at once" {
 }
 
 test "a length of 1,000 is built" { expect each(Maker.all).format(1000).length() == 1000 }
+
+// The claims are about calls that return, so this is what shows that they do.
+test "any length is built or refused at once" (maker: Maker, length: Int) {
+  if 1 <= length <= 1000 {
+    expect maker.promptly(length) == length
+  } else {
+    expect maker.promptly(length) fails FormatError.bad_length(length)
+  }
+}
