@@ -67,7 +67,7 @@ A rate is the share that's caught, where each mistake counts once for each valid
 ## The calls
 | Call | What it does |
 |-|-|
-| `Format.new(alphabet, length, look_alikes)` | Describes the codes. A symbol's value is its index in the alphabet. |
+| `Format.new(alphabet, length, look_alikes)` | Describes the codes. A symbol's value is its index in the alphabet. `length` is from 1 to 1,000, and any other fails with `FormatError.bad_length(length)`. |
 | `format.allowing(symbols, first, last)` | Sets the symbols of some positions, in place of any that were set before. An ISBN-10 is `Format.new("0123456789X", 10).allowing("0123456789", first: 0, last: 8)`. |
 | `Machine.new(format, start, step, accepts, max_states)` | Builds a machine, whose state is a number, a tuple or any other key. It fails if a position has more than `max_states` (2,000). `machine.is_valid(code)` runs it. |
 | `count(machine, widest_gap)` | Returns an exact report. It fails if no code is valid. |
@@ -116,7 +116,7 @@ Those weights are the usual mix, which applies unless you give another. It follo
 
 | Call | What it does |
 |-|-|
-| `luhn(length, look_alikes)`, `verhoeff(…)`, `damm(…)` | Ready-made machines over the ten digits. `length` includes the check digit, which is last. |
+| `luhn(length, look_alikes)`, `verhoeff(…)`, `damm(…)` | Ready-made machines over the ten digits. `length` is from 1 to 1,000, and includes the check digit, which is last. |
 | `Mix.new([(:substitution, 2), (:gap_swap(1), 1)])`, `Mix.usual()` | Gives kinds their weights. An unlisted kind weighs 0. It fails if a weight is negative, a kind is listed twice or no weight is above 0. |
 | `score(report, mix)` | Returns a score, which prints as a rate does. It fails with `NotExamined { kind }`, for the narrowest swap that has a weight and fits in the code, but is wider than the report's `widest_gap`. |
 | `score.value()` | The score from 0 to 1, as `:exact(number)` or `:estimate(number)`, or none if it's "n/a". |
@@ -162,6 +162,7 @@ Luhn's check on 16 digits is counted in about 10 ms, and 34 letters and digits w
 - **A miss that was found is never shown as 100%.** It counts in its own figure, its position's and the overall one, and in any score that gives its kind a weight. None of those is 1 as a number, or 100% as text, with any number of places.
 - **`confusable_pairs` loses nothing.** Each miss has a pair that mixes up the same two symbols at the same position, though perhaps the other way round. A look-alike and a substitution may share one. No pair is repeated, and they're in order.
 - **A machine is the scheme that you described.** A format has the symbols, length and look-alikes that it was given. A machine accepts just the codes that fit it and that `step` and `accepts` pass, and `is_valid` never panics.
+- **A length outside 1 to 1,000 is always refused.** Otherwise `Format.new` fails only if its alphabet is empty or repeats a symbol, and the ready-made schemes never do.
 - **A machine is refused exactly when a position has more states than its limit,** and the failure gives that limit and the first such position. The limit changes no figure.
 - **A score is the weighted mean** of the report's overall rates, as an exact fraction, over the mix's kinds that aren't "n/a" or too wide. Its weakest kind and that kind's miss are as described above.
 - **A score or rank from a sample is labeled.** A score is an estimate exactly when its report is sampled, and the ranks are when any report is. Their text then begins with "est.".
@@ -184,7 +185,8 @@ Luhn's check on 16 digits is counted in about 10 ms, and 34 letters and digits w
 - That a sample is fair, and when `estimate` gives up. The proofs would allow a sample that repeats one code.
 - That your validator is asked about each look-alike that fits the format, and about no code that doesn't.
 - The number that `detection_rate()` or `score.value()` gives, apart from never being 1 after a miss, and the text of a rank, a kind or a miss.
-- Which formats are refused, and which error a refused mix or ranking gives.
+- That a bad length is refused at once and with little memory, and the text of that failure.
+- When `allowing` fails, and which error a bad alphabet or a refused mix or ranking gives.
 - That the limit on states is 2,000 unless you give one, that `step` isn't called again once it's passed, and that two limits give the same example codes in the same order.
 - The order of `misses`, that equal scores stay in your order, and the list from `left_out`.
 - That a mix's kinds are in the same order as a report's columns. A tie for the weakest kind, and which swap is the narrowest, depend on that order.

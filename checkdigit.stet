@@ -130,7 +130,7 @@ pub fn rank(take reports: List<(Text, Report)>, mix: Mix = Mix.usual()) -> Ranki
 }
 
 // These three are ready-made schemes to compare with. Each has `length` decimal digits, of which
-// the last is the check digit. `look_alikes` is as for `Format.new`.
+// the last is the check digit. `length` and `look_alikes` are as for `Format.new`.
 
 pub fn luhn(length: Int, look_alikes: [Text] = []) -> Machine fails FormatError {
   claim succeeds == (1 <= length <= 1000)

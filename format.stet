@@ -3,7 +3,9 @@
 
 part proofs/format
 
-pub type Length = Size where it >= 1
+const max_length = 1000
+
+pub type Length = Size where 1 <= it <= max_length
 
 pub type FormatError =
   | no_symbols
@@ -18,7 +20,7 @@ pub FormatError is Shown {
       :no_symbols => "a position needs at least one symbol"
       :repeated_symbol(symbol) => "the symbol {symbol} is listed twice"
       :unknown_symbol(symbol) => "the symbol {symbol} isn't in the alphabet"
-      :bad_length(length) => "a code can't have {length} symbols"
+      :bad_length(length) => "a code can have 1 to {max_length} symbols, and not {length}"
       :bad_positions(first, last) => "a code has no positions from {first} to {last}"
     }
   }
@@ -34,9 +36,9 @@ pub type Format {
   claim 1 <= @allowed.size <= 1000
   claim every symbols in @allowed { symbols.all_distinct(symbol => symbol) }
 
-// Describes codes of `length` symbols, each of which is a character of `alphabet`. Each text in
-// `look_alikes` is a group of characters that can be mistaken for one another, such as "1Il". They
-// needn't be in the alphabet.
+// Describes codes of `length` symbols, from 1 to 1,000, each of which is a character of `alphabet`.
+// Each text in `look_alikes` is a group of characters that can be mistaken for one another, such as
+// "1Il". They needn't be in the alphabet.
 pub fn Format.new(alphabet: Str, length: Int, look_alikes: [Text] = []) -> Format
     fails FormatError {
   claim succeeds == (is_alphabet(alphabet) and 1 <= length <= 1000)

@@ -25,6 +25,11 @@ test "a length over 1,000 is refused at once" {
   expect each(Maker.all).promptly(length) fails FormatError.bad_length(length)
 }
 
+test "the failure gives the length and the range" {
+  length = each(-1, 0, 1001, 12345678, 79927398713)
+  expect "{FormatError.bad_length(length)}" == "a code can have 1 to 1000 symbols, and not {length}"
+}
+
 test "a length of 1,000 is built" { expect each(Maker.all).format(1000).length() == 1000 }
 
 // The claims are about calls that return, so this is what shows that they do.
