@@ -74,6 +74,21 @@ test "it gives up on a function that accepts nothing" {
   expect calls == 50
 }
 
+fn sample_by_remainder(length: Int, modulus: Int, remainder: Int, sampling: Sampling) -> Report {
+  checkdigit.estimate(Format.new(schemes.digits, length), code => {
+    code.to_int() is some(number) and number % modulus == remainder
+  }, 1, sampling)
+}
+
+// This is slow/rare_codes.stet, with a thousandth of the modulus and of the limit.
+test "one unlucky run of draws doesn't end a sample that's going well" {
+  seed = each(0..4)
+  report = sample_by_remainder(4, 131, 1, Sampling { seed, max_draws: 1000 })
+  unhurried = sample_by_remainder(4, 131, 1, Sampling { seed, max_draws: 1_000_000_000 })
+  expect report.basis == :sample(1000)
+  expect report.rates() == unhurried.rates() and report.misses == unhurried.misses
+}
+
 data Offline {}
 
 fn ask_server(code: Str) -> Bool {
