@@ -1,4 +1,5 @@
 import checkdigit { Figure, Format, Machine, Report, Sampling, ValidCodesTooRare }
+import random
 import ./schemes
 
 fn rate(figure: Figure) -> F64? {
@@ -87,6 +88,48 @@ test "one unlucky run of draws doesn't end a sample that's going well" {
   unhurried = sample_by_remainder(4, 131, 1, Sampling { seed, max_draws: 1_000_000_000 })
   expect report.basis == :sample(1000)
   expect report.rates() == unhurried.rates() and report.misses == unhurried.misses
+}
+
+test "it gives up just when the invalid draws reach the limit times one more than the valid ones" (
+  seed: u64,
+) {
+  var rng = random.new(seed)
+  for _ in 0..20 {
+    sampling = Sampling { codes: rng.between(1, 8), max_draws: rng.between(1, 6) }
+    chance = rng.float()
+    answers = List.filled_by(Size(sampling.codes * sampling.max_draws), _ => rng.chance(chance))
+    expect draws_made(answers, sampling) == draws_expected(answers, sampling)
+  }
+}
+
+type Draws = gave_up_after(Int) | finished_after(Int)
+
+// The validator gives these answers in turn. No mistake can be made in this format, so it's only
+// asked about draws.
+fn draws_made(answers: [Bool], sampling: Sampling) -> Draws {
+  var asked = 0
+  _ = checkdigit.estimate(Format.new("0", 1), _ => {
+    asked += 1
+    answers[asked - 1]
+  }, 1, sampling) catch ValidCodesTooRare(failure) {
+    expect failure.max_draws == sampling.max_draws
+
+    // The failure's text says that so many were rejected in a row.
+    expect answers[..asked].last_items(sampling.max_draws) == List.filled(sampling.max_draws, false)
+    return :gave_up_after(asked)
+  }
+
+  :finished_after(asked)
+}
+
+fn draws_expected(answers: [Bool], sampling: Sampling) -> Draws {
+  for asked in 1..=answers.size {
+    valid = answers[..asked].count(answer => answer)
+    if valid == sampling.codes { return :finished_after(asked) }
+    if asked - valid == sampling.max_draws * (valid + 1) { return :gave_up_after(asked) }
+  }
+
+  panic("there are enough answers to finish or give up")
 }
 
 data Offline {}
