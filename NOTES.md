@@ -18,6 +18,7 @@
 12. The number of places changes only the digits that are printed, and never a count, a rank, the order of the rows or a label.
 13. A sampled report names every character that it counted as a caught look-alike without asking my validator.
 14. A format that's given a length outside 1 to 1,000 is always refused, and never ends my program.
+15. Every sample that an earlier version gave, with a length of up to 1,000, keeps its figures, misses and example codes.
 
 ## Other rules
 - A doubled-symbol error is the twin error, as in 33 for 44. Typing a symbol twice isn't examined, since the length always catches it, and 122 for 112 is a substitution.

@@ -71,7 +71,7 @@ A rate is the share that's caught, where each mistake counts once for each valid
 | `format.allowing(symbols, first, last)` | Sets the symbols of some positions, in place of any that were set before. An ISBN-10 is `Format.new("0123456789X", 10).allowing("0123456789", first: 0, last: 8)`. |
 | `Machine.new(format, start, step, accepts, max_states)` | Builds a machine, whose state is a number, a tuple or any other key. It fails if a position has more than `max_states` (2,000). `machine.is_valid(code)` runs it. |
 | `count(machine, widest_gap)` | Returns an exact report. It fails if no code is valid. |
-| `estimate(format, is_valid, widest_gap, sampling)` | Draws valid codes at random, and makes every mistake in each. `Sampling` sets how many `codes` (1,000), the `seed`, and `max_draws` (a million), the number of invalid codes in a row after which it fails. |
+| `estimate(format, is_valid, widest_gap, sampling)` | Draws valid codes at random, and makes every mistake in each. `Sampling` sets how many `codes` (1,000), the `seed`, and `max_draws` (a million). Unused draws carry over: it fails with `ValidCodesTooRare` just when the invalid codes drawn in all reach `max_draws` times one more than the valid codes drawn so far. |
 | `report.rates()`, `report.rates_of(kind)` | Each kind's `overall` figure, and its figures `by_position`. |
 | `report.misses` | Each missed `mistake`, with its own `figure`, and an `intended` and a `typed` code. They're in order of kind, and then of position. |
 | `report.unasked_look_alikes` | Each character that looks like a symbol which some position allows, and isn't itself allowed there, once and in order of code point. It depends on the format alone, and is empty in a counted report. |

@@ -14,7 +14,8 @@ pub data Sampling {
   codes: Count = 1000,
   // The same seed gives the same report.
   seed: Int = 0,
-  // How many invalid codes in a row to draw before giving up, since there may be no valid ones.
+  // How many invalid codes to allow for each valid one before giving up, since there may be none.
+  // Draws that one code doesn't use carry over to the next.
   max_draws: Count = 1_000_000,
 }
 
@@ -45,10 +46,14 @@ internal fn estimate<E>(
   claim if succeeds { result.lists_unasked(format) }
 
   var rng = random.new(sampling.seed), sample = List<List<Char>>()
+  var draws_left: i128 = 0  // This may add up to more than an Int holds.
   for drawn in 0..sampling.codes {
     invariant sample.size == drawn and every code in sample { is_accepted(format, is_valid, code) }
 
-    sample.push(draw_valid_code(format, is_valid, sampling.max_draws, edit rng))
+    draws_left += sampling.max_draws
+    code = draw_valid_code(format, is_valid, edit draws_left, edit rng)
+      else fail ValidCodesTooRare { max_draws: sampling.max_draws }
+    sample.push(code)
   }
 
   var report = Report.new(:sample(sampling.codes), format, widest_gap)
@@ -79,25 +84,28 @@ internal fn estimate<E>(
   report
 }
 
+// Each invalid code uses up one of `draws_left`, and this returns none once they're all gone.
+//
 // Each valid code is equally likely, because an invalid one is thrown away whole. Searching for a
 // last symbol that makes it valid would be faster, but would favor beginnings with few endings.
 fn draw_valid_code<E>(
   format: Format,
   is_valid: fn(Str) -> Bool fails E,
-  max_draws: Count,
+  edit draws_left: i128,
   edit rng: random.Rng,
-) -> List<Char> fails ValidCodesTooRare | E {
-  claim if succeeds { is_accepted(format, is_valid, result) }
+) -> List<Char>? fails E {
+  claim if succeeds and result is some(code) { is_accepted(format, is_valid, code) }
 
-  for _ in 0..max_draws {
+  while draws_left > 0 {
     code = List.filled_by(format.length(), position => {
       rng.choice(format.symbols_at(position)) else panic("each position allows a symbol")
     })
 
     if is_valid(Text.from_chars(code)) { return code }
+    draws_left -= 1
   }
 
-  fail ValidCodesTooRare { max_draws }
+  none
 }
 
 // Returns how many of these codes the mistake is caught in, and those that it's missed in.

@@ -66,13 +66,14 @@ test "the function isn't asked about a code that doesn't fit the format" {
 
 test "it gives up on a function that accepts nothing" {
   var calls = 0
-  sampling = Sampling { max_draws: 50 }
+  max_draws = each(50, 500)
+  sampling = Sampling { max_draws }
   expect checkdigit.estimate(Format.new("01", 3), _ => {
     calls += 1
     false
-  }, 1, sampling) fails ValidCodesTooRare { max_draws: 50 }
+  }, 1, sampling) fails ValidCodesTooRare { max_draws }
 
-  expect calls == 50
+  expect calls == max_draws
 }
 
 fn sample_by_remainder(length: Int, modulus: Int, remainder: Int, sampling: Sampling) -> Report {
@@ -90,6 +91,27 @@ test "one unlucky run of draws doesn't end a sample that's going well" {
   expect report.rates() == unhurried.rates() and report.misses == unhurried.misses
 }
 
+test "it still gives up if valid codes are too rare" {
+  var accepted = 0, rejected = 0
+  sampling = Sampling { seed: each(0..10), max_draws: 500 }
+  expect checkdigit.estimate(Format.new(schemes.digits, 3), code => {
+    if code == "000" { accepted += 1 } else { rejected += 1 }
+    code == "000"
+  }, 1, sampling) fails ValidCodesTooRare { max_draws: 500 }
+
+  expect rejected == 500 * (accepted + 1)
+}
+
+test "the largest limit on draws gives the same report as the default" {
+  usual = sample_by_remainder(3, 7, 0, Sampling {})
+  report = sample_by_remainder(3, 7, 0, Sampling { max_draws: 1 << 56 })
+  expect report.rates() == usual.rates() and report.misses == usual.misses
+  expect "{report}" == "{usual}"
+
+  // A seed's example codes mustn't change from one version to the next.
+  expect "{report.confusable_pairs()[0]}" == "910 typed as 980 (substitution at position 1)"
+}
+
 test "it gives up just when the invalid draws reach the limit times one more than the valid ones" (
   seed: u64,
 ) {
@@ -97,7 +119,8 @@ test "it gives up just when the invalid draws reach the limit times one more tha
   for _ in 0..20 {
     sampling = Sampling { codes: rng.between(1, 8), max_draws: rng.between(1, 6) }
     chance = rng.float()
-    answers = List.filled_by(Size(sampling.codes * sampling.max_draws), _ => rng.chance(chance))
+    most_draws = Size(sampling.codes * (sampling.max_draws + 1))
+    answers = List.filled_by(most_draws, _ => rng.chance(chance))
     expect draws_made(answers, sampling) == draws_expected(answers, sampling)
   }
 }
