@@ -1,7 +1,7 @@
 # Notes
 
 ## Open questions about the spec
-- Rounding to the nearest would print 99.996% as "100.00%", and 99.5% with 0 places as "100%", though a mistake was missed. Rules 5 and 10 forbid that, and the ticket on rounding doesn't name them. So just those figures are rounded down, to "99.99%" and "99%", which still keeps rule 11. Is that what you want?
+None.
 
 ## Rules that must always hold
 1. When my scheme is a state machine, each count is what I'd get by trying every mistake on every valid code, however many codes there are.
@@ -31,9 +31,9 @@
 - A symbol is one Unicode code point, so a letter with a combining accent is two symbols.
 - Look-alike groups don't chain: "17" and "1I" don't make 7 look like I. A pair that's in two groups counts once.
 - A substitution or a doubled-symbol error only types symbols that its positions allow, so that a narrow position doesn't flatter the scheme. A swap or a look-alike may put a character where it isn't allowed, and that counts as caught.
-- A percentage is rounded to the nearest from the exact figure, and a half goes up, unless that would show 100% for something with a miss. Nothing like that applies at the other end, so "0%" may stand for a few mistakes caught.
+- A percentage is rounded to the nearest from the exact figure, and a half goes up, but a figure with a miss stops one unit of its last place short of 100%. Nothing like that applies at the other end, so "0%" may stand for a few mistakes caught.
 - I can print a rate, a score or either table with 0 to 10 places, and get 2 unless I say. Any other number is refused, even if all there is to print is "n/a".
-- Where no mistake of a kind can be made, the rate is "n/a", and not 100%. An "n/a" that comes from a sample prints as "est. n/a", but a swap that's too wide for the code is plain "n/a" in any row of a ranking.
+- Where no mistake of a kind can be made, the rate is "n/a", and not 100%. An "n/a" that comes from a sample prints as "est. n/a", even for the neighbor swap or the doubled symbol of a one-symbol code. Only a swap across a gap that's too wide for the code is plain "n/a" in a sample's row of a ranking.
 - A scheme with no valid code is refused, and gets no report.
 - The order in which I list a mix's kinds doesn't matter. A ranking's heading and columns, and the kinds that a score left out, are in the order of a report's columns, and have no kind that weighs 0.
 - A mix with several faults is refused for the first one in my list. A ranking is refused for a repeated name before any report is scored.

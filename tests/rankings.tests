@@ -146,6 +146,15 @@ test "the table labels each estimate, and shows a kind that's left out as n/a" {
     """
 }
 
+test "only a swap across too wide a gap is plain n/a in a sample's row" {
+  one_digit = luhn(1)
+  sampled = estimate(one_digit.format, code => one_digit.is_valid(code))
+  expect "{rank([("Luhn", sampled)])}".lines()[1..] == [
+    "  rank  name         score  substitution  neighbor swap  swap across 1  doubled symbol  weakest kind",
+    "est. 1  Luhn  est. 100.00%  est. 100.00%       est. n/a            n/a        est. n/a  none",
+  ]
+}
+
 test "a name can't break the table" {
   expect "{rank([("two\nlines", count(luhn(3)))])}".lines().size == 3
 }
