@@ -138,14 +138,36 @@ A rate, a score, a report or a ranking prints with two places. For any other num
 
 A percentage is rounded to the nearest from the exact figure, and a half goes up. The one exception is that **a miss is never shown as 100%.** So 99.996% prints as "99.99%", and with 0 places Verhoeff's score of 99.92% prints as "99%".
 
+## Numbers that have a range
+A bad length, weight or number of places is a failure that you can catch. The numbers below have ranged types instead, so one that's out of range panics, or doesn't compile if it's a constant. That includes `Int.max_value()`, which doesn't mean "no limit".
+
+| Number | Range | Check it with |
+|-|-|-|
+| `widest_gap` | 0 to 2^56 | `Size.of(n)` |
+| The gap in `:gap_swap(gap)` | 1 to 2^56 | `Gap.of(n)` |
+| `max_states` | 1 to 2^56 | `StateLimit.of(n)` |
+| A `Sampling`'s `codes` and `max_draws` | 1 to 2^56 | `Count.of(n)` |
+
+Each `of` returns none for a number outside its range, so use it on one that comes from your user:
+```stet
+import local/checkdigit { Count, Sampling }
+
+data BadSize { size: Int }
+
+fn sampling_of(size: Int) -> Sampling {
+  codes = Count.of(size) else fail BadSize { size }
+  Sampling { codes }
+}
+```
+
 ## How large a machine can be
 A machine may have 2,000 states at each position. Those are the different states that can be reached just after the symbol there is read, using only symbols that the format allows, whether or not a valid code passes through them. With more, `Machine.new` fails at once with `TooManyStates { max_states, position }`, for the first position that's over. Sixteen digits with the step `state * 10 + digit`, which forgets its modulus, give this:
 ```text
 the states at position 3 are over the limit of 2000: reduce the state at each step, raise max_states, or use estimate
 ```
-To raise the limit, pass another to `Machine.new`, as in `max_states: 10_000`. It has to be at least 1.
+To raise the limit, pass another to `Machine.new`, as in `max_states: 10_000`. It has to be from 1 to 2^56.
 
-**A machine under the limit can still be costly.** Sixteen digits with the step `(state * 10 + digit) % 1999` have 1,999 states. Counting them takes 0.6 s and 15 MB if one state is accepted, but 32 s and 1.9 GB if every seventh is. With every second, it had taken over 6 GB when it was stopped at 100 s.
+**A machine under the limit can still be costly.** Sixteen digits with the step `(state * 10 + digit) % 1999` have 1,999 states. Counting them takes 0.6 s and 15 MB if one state is accepted, but 32 s and 1.9 GB if every seventh is. With every second, it had taken over 6 GB when it was stopped at 100 s. Accepting just one state doesn't make a machine cheap, though. Sixteen digits whose last is the number before it, modulo 1,999 and then modulo 10, accept one state, and took 22 s and 1.25 GB.
 
 Luhn's check on 16 digits is counted in about 10 ms, and 34 letters and digits with 97 states in about 3 s. Nothing limits the time or memory that `count` takes, so use `estimate` where these add up to too much:
 - **States.** Both grow with their number, or at worst with its square, as when many are accepted. So reduce a sum by its modulus at each step.
@@ -178,7 +200,7 @@ Luhn's check on 16 digits is counted in about 10 ms, and 34 letters and digits w
 - **Stet's own libraries.** The claims of `big`, `random` and std are taken as given.
 
 **Checked at run time,** with a panic if the check fails:
-- What you pass: `widest_gap` is at least 0, a gap, `max_states`, `codes` and `max_draws` are at least 1, and a `Mistake` that you build has two different symbols.
+- What you pass: `widest_gap`, a gap, `max_states`, `codes` and `max_draws` are in the ranges above, and a `Mistake` that you build has two different symbols.
 - That a ranking's scores were sorted, and the indexes and sums that the compiler couldn't prove safe.
 
 **Only tested:**
