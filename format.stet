@@ -166,7 +166,10 @@ fn distinct_symbols(text: Str) -> List<Char> fails FormatError {
 
   if text.is_empty() { fail :no_symbols }
   var seen = Set<Char>()
-  for symbol in text.chars {
+  symbols = text.char_list()
+  for done, symbol in symbols {
+    invariant seen.keys() == symbols[..done] and symbols[..done].all_distinct(each => each)
+
     if seen.has(symbol) { fail :repeated_symbol(symbol) }
     seen.add(symbol)
   }
