@@ -179,7 +179,7 @@ Luhn's check on 16 digits is counted in about 10 ms, and 34 letters and digits w
 - **The counts are exact.** Each figure from `count` is `:exact`, and is what you'd get by making each mistake in every code that the machine accepts. The number of valid codes is exact too, and `count` fails only if that's 0.
 - **No mistake is left out.** A report, counted or sampled, covers each mistake of the examined kinds once. A position's figure is the sum of its mistakes, the overall figure is the sum of the positions, and `misses` lists just those that were missed. If such a mistake turns one valid code into another, `count` lists it.
 - **An estimate is true of its sample,** which has as many valid codes as you asked for. Each of its figures is an `:estimate`, and its text begins with "est.".
-- **A sample lists each look-alike that doesn't fit the format,** which are those that your validator isn't asked about. `unasked_look_alikes` has just the characters described above, once each and in order, and a count's is empty.
+- **A sample lists each look-alike that doesn't fit the format.** `unasked_look_alikes` has just the characters described above, once each and in order, and a count's is empty.
 - **A miss has two different valid codes,** and exactly that mistake turns the first into the second. A mistake always changes its code, so a swap of equal symbols isn't one.
 - **A miss that was found is never shown as 100%.** It counts in its own figure, its position's and the overall one, and in any score that gives its kind a weight. None of those is 1 as a number, or 100% as text, with any number of places.
 - **`confusable_pairs` loses nothing.** Each miss has a pair that mixes up the same two symbols at the same position, though perhaps the other way round. A look-alike and a substitution may share one. No pair is repeated, and they're in order.
