@@ -23,6 +23,15 @@ test "a format that makes no sense is refused" {
   expect format.allowing("0", first, last) fails :bad_positions(first, last)
 }
 
+test "the alphabet is checked before the length, and positions before their symbols" {
+  expect Format.new("", 0) fails e and "{e}" == "a position needs at least one symbol"
+  expect Format.new("010", 1001) fails e and "{e}" == "the symbol 0 is listed twice"
+
+  format = Format.new("01", 3)
+  expect format.allowing("2", 0, 3) fails e and "{e}" == "a code has no positions from 0 to 3"
+  expect format.allowing("2", 0, 2) fails e and "{e}" == "the symbol 2 isn't in the alphabet"
+}
+
 test "characters look alike only if they share a group" {
   format = Format.new("0123456789", 3, look_alikes: ["17", "1Il", "711"])
   expect format.look_alikes_of('1') == "7Il".char_list()

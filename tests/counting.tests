@@ -50,7 +50,37 @@ test "counts stay exact far beyond 128 bits" {
   }
 }
 
+test "a position's later symbols replace its earlier ones, and keep their values" {
+  format = Format.new(schemes.digits, 2)
+    .allowing("1", first: 0, last: 1)
+    .allowing("73", first: 0, last: 0)
+    .allowing("37", first: 1, last: 1)
+  report = checkdigit.count(
+    Machine.new(
+      format,
+      start: 0,
+      step: (sum, _, digit) => (sum + digit) % 10,
+      accepts: sum => sum == 0,
+    )
+  )
+
+  expect report.basis == :all_codes(Nat.from_u64(2))
+  expect [Kind.substitution, :neighbor_swap, :doubled].map(kind => overall(report, kind))
+    == ["100.00%", "0.00%", "n/a"]
+  expect report.misses.map(miss => "{miss.intended} as {miss.typed}") == ["73 as 37", "37 as 73"]
+}
+
+test "a letter and its combining accent are two symbols" {
+  format = Format.new("e\u{301}", 2)
+  expect format.alphabet.size == 2
+
+  anything = Machine.new(format, start: 0, step: (_, _, _) => 0, accepts: _ => true)
+  expect checkdigit.count(anything).basis == :all_codes(Nat.from_u64(4))
+  expect anything.is_valid("e\u{301}") and not anything.is_valid("\u{e9}")
+}
+
 test "a scheme that accepts nothing is refused" {
   nothing = Machine.new(Format.new("01", 3), start: 0, step: (_, _, _) => 0, accepts: _ => false)
   expect checkdigit.count(nothing) fails NoValidCodes {}
+  expect "{NoValidCodes {}}" == "the scheme accepts no code"
 }

@@ -1,5 +1,6 @@
 // A look-alike that doesn't fit the format counts as caught, and a sampled report has to say so.
-import checkdigit { Format, Report, Sampling, count, estimate, luhn, rank }
+import big { Nat }
+import checkdigit { Format, Machine, Report, Sampling, count, estimate, luhn, rank }
 
 const heading = "Look-alikes counted as caught without asking the validator:"
 
@@ -54,6 +55,30 @@ test "a sample whose look-alikes all fit has no more than its table" {
            3   est. 93.27%  est. 100.00%
      overall   est. 93.30%  est. 100.00%    est. 93.94%    est. 93.65%     est. 92.99%
     """
+}
+
+test "a look-alike that's in the alphabet can be missed, in a count or a sample" {
+  // O has the value 2, so an even sum reads it as 0.
+  scheme = Machine.new(
+    Format.new("01O", 2, look_alikes: ["0O"]),
+    start: 0,
+    step: (sum, _, value) => (sum + value) % 2,
+    accepts: sum => sum == 0,
+  )
+
+  counted = count(scheme)
+  expect counted.basis == :all_codes(Nat.from_u64(5))
+  expect counted.rates().map(rates => "{rates.kind}: {rates.overall}") == [
+    "substitution: 60.00%",
+    "look-alike: 0.00%",
+    "neighbor swap: 0.00%",
+    "doubled symbol: 0.00%",
+  ]
+
+  sampled = estimate(scheme.format, code => scheme.is_valid(code))
+  expect sampled.rates_of(:look_alike) is some(rates) and "{rates.overall}" == "est. 0.00%"
+  expect sampled.unasked_look_alikes.is_empty()
+  expect "{sampled}".lines().last() is some(line) and line.starts_with(" overall ")
 }
 
 test "a count lists no look-alikes" {

@@ -40,3 +40,17 @@ test "a mix with no weight above 0 is refused" {
   expect Mix.new([(:substitution, 0), (:doubled, 0)]) fails MixError.no_weight
   expect Mix.new([]) fails MixError.no_weight
 }
+
+fn refusal(weights: [(Kind, Int)]) -> Text? {
+  _ = Mix.new(weights) catch e { return "{e}" }
+  none
+}
+
+test "a mix is refused for the first fault in its list" {
+  expect refusal([(:doubled, 1), (:doubled, 1), (:substitution, -1)])
+    == "the doubled symbol is listed twice"
+  expect refusal([(:substitution, -1), (:doubled, 1), (:doubled, 1)])
+    == "the weight of the substitution is negative"
+  expect refusal([(:doubled, 1), (:doubled, -1)]) == "the weight of the doubled symbol is negative"
+  expect refusal([]) == "a mix needs at least one weight above 0"
+}

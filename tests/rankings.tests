@@ -1,6 +1,6 @@
 import checkdigit {
   Format, Machine, Mix, Ranking, RankingError, Report, Sampling, count, damm, estimate, luhn, rank,
-  verhoeff,
+  score, verhoeff,
 }
 import ./schemes { digits, weighted_sum }
 
@@ -113,6 +113,21 @@ test "one sample makes every rank an estimate, and a counted score stays exact" 
   expect second.score.value() is some(:estimate(share)) and 0.986 < share < 0.99
 }
 
+test "a small sample can leave out a kind, and so rank above its own count" {
+  scheme = weighted_sum(2, [1])
+  mix = Mix.new([(:substitution, 1), (:doubled, 1)])
+  counted = count(scheme)
+  expect "{score(counted, mix)}" == "94.44%" and score(counted, mix).left_out().is_empty()
+
+  sampling = Sampling { codes: 2, seed: 2 }
+  sampled = estimate(scheme.format, code => scheme.is_valid(code), 1, sampling)
+  expect "{score(sampled, mix)}" == "est. 100.00%" and score(sampled, mix).left_out() == [:doubled]
+  expect sampled.rates_of(:doubled) is some(rates) and "{rates.overall}" == "est. n/a"
+
+  expect summary(rank([("count", counted), ("sample", sampled)], mix))
+    == ["est. 1 sample est. 100.00%", "est. 2 count 94.44%"]
+}
+
 test "a ranking is shown as a table" {
   expect "{rank(four_schemes())}" == """
     Ranks are exact, for the mix (substitution: 7905, neighbor swap: 1021, swap across 1: 82, doubled symbol: 55)
@@ -163,4 +178,11 @@ test "a failure says which report and which kind" {
   expect "{RankingError.not_examined("Luhn", :gap_swap(2))}"
     == "Luhn can't be scored, since the swap across 2 has a weight, but wasn't examined: "
       + "raise widest_gap"
+}
+
+test "a refusal says that there's no report, or which name repeats" {
+  report = count(luhn(3))
+  expect rank([]) fails e and "{e}" == "a ranking needs at least one report"
+  expect rank([("Luhn", report), ("Luhn", report)]) fails e
+    and "{e}" == "two reports are named Luhn"
 }

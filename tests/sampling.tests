@@ -76,6 +76,14 @@ test "it gives up on a function that accepts nothing" {
   expect calls == max_draws
 }
 
+test "giving up says how many draws were rejected, and the two ways out" {
+  nothing = Machine.new(Format.new("01", 3), start: 0, step: (_, _, _) => 0, accepts: _ => false)
+  sampling = Sampling { max_draws: 500 }
+  expect checkdigit.estimate(nothing.format, code => nothing.is_valid(code), 1, sampling) fails e
+    and "{e}"
+      == "the scheme rejected 500 random codes in a row: raise max_draws, or narrow the format"
+}
+
 fn sample_by_remainder(length: Int, modulus: Int, remainder: Int, sampling: Sampling) -> Report {
   checkdigit.estimate(Format.new(schemes.digits, length), code => {
     code.to_int() is some(number) and number % modulus == remainder
@@ -164,4 +172,20 @@ fn ask_server(code: Str) -> Bool {
 
 test "the function's own failure is passed on" {
   expect checkdigit.estimate(Format.new("01", 2), ask_server) fails Offline {}
+}
+
+test "a failure about a mistake is passed on too, and nothing more is asked" {
+  var calls = 0
+  expect checkdigit.estimate(
+    Format.new("01", 1),
+    _ => {
+      calls += 1
+      if calls == 2 { fail Offline {} }
+      true
+    },
+    1,
+    Sampling { codes: 1 },
+  ) fails Offline {}
+
+  expect calls == 2
 }
