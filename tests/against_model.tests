@@ -5,6 +5,7 @@ import checkdigit {
 }
 import random
 import ./model { Scheme, Typo }
+import ./schemes { format_of, machine_of }
 
 test "a machine's report is what trying every mistake gives" (seed: u64) {
   var rng = random.new(seed)
@@ -71,16 +72,6 @@ fn findings(machine: Machine) -> (Basis, List<Rates>, List<Miss>)? {
   (report.basis, report.rates(), report.misses)
 }
 
-pub fn machine_of(scheme: Scheme, max_states: StateLimit = 2000) -> Machine {
-  Machine.new(
-    format_of(scheme),
-    start: 0,
-    step: (state, position, value) => scheme.next[position][state][value],
-    accepts: state => scheme.accepting[state],
-    max_states,
-  )
-}
-
 fn expect_right_count(scheme: Scheme, widest_gap: Size) {
   machine = machine_of(scheme)
   codes = scheme.valid_codes()
@@ -118,15 +109,6 @@ fn expect_right_estimate(scheme: Scheme, widest_gap: Size, sampling: Sampling) {
       expect report.unasked_look_alikes.has(typo.typed[typo.position])
     }
   }
-}
-
-fn format_of(scheme: Scheme) -> Format {
-  var format = Format.new(Text.from_chars(scheme.alphabet), scheme.allowed.size, scheme.look_alikes)
-  for position, symbols in scheme.allowed {
-    format = format.allowing(Text.from_chars(symbols), position, position)
-  }
-
-  format
 }
 
 data Trial { code: List<Char>, typo: Typo, is_missed: Bool }

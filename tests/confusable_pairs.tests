@@ -28,7 +28,7 @@ test "different mistakes with the same position and symbols each have a pair" {
 }
 
 test "mistakes that are missed in more codes come earlier" {
-  report = checkdigit.count(schemes.verhoeff(6))
+  report = checkdigit.count(checkdigit.verhoeff(6))
   pairs = report.confusable_pairs()
   expect pairs.size * 2 == report.misses.size
 

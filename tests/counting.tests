@@ -12,9 +12,10 @@ fn all_overall(machine: Machine) -> List<Text> {
 }
 
 test "well-known schemes have their published rates" {
-  expect all_overall(schemes.luhn(16)) == ["100.00%", "97.78%", "0.00%", "93.33%"]
-  expect all_overall(schemes.ean_13()) == ["100.00%", "88.89%", "0.00%", "88.89%"]
-  expect all_overall(schemes.verhoeff(10)) == ["100.00%", "100.00%", "94.22%", "95.56%"]
+  ean_13 = schemes.weighted_sum(13, [1, 3])
+  expect all_overall(checkdigit.luhn(16)) == ["100.00%", "97.78%", "0.00%", "93.33%"]
+  expect all_overall(ean_13) == ["100.00%", "88.89%", "0.00%", "88.89%"]
+  expect all_overall(checkdigit.verhoeff(10)) == ["100.00%", "100.00%", "94.22%", "95.56%"]
 }
 
 test "ISBN-10 misses only a doubled digit in the middle, where the weights add up to 11" {
@@ -26,7 +27,7 @@ test "ISBN-10 misses only a doubled digit in the middle, where the weights add u
 
 test "of all neighbor swaps, Luhn misses just 09 and 90" {
   swaps =
-    checkdigit.count(schemes.luhn(3)).misses.filter(miss => miss.mistake.kind == :neighbor_swap)
+    checkdigit.count(checkdigit.luhn(3)).misses.filter(miss => miss.mistake.kind == :neighbor_swap)
   expect swaps.map(miss => "{miss.mistake}: {miss.intended} {miss.typed}") == [
     "09 as 90 at position 0: 091 901",
     "90 as 09 at position 0: 901 091",
@@ -36,7 +37,7 @@ test "of all neighbor swaps, Luhn misses just 09 and 90" {
 }
 
 test "counts stay exact far beyond 128 bits" {
-  report = checkdigit.count(schemes.luhn(60))
+  report = checkdigit.count(checkdigit.luhn(60))
   expect report.basis == :all_codes(Nat.from_u64(10).pow(59))
 
   // Any two neighbors leave 10^57 ways to finish a valid code.

@@ -3,11 +3,11 @@ import ./schemes
 
 test "published codes are valid, and aren't with another last digit" {
   for (machine, code) in [
-    (schemes.luhn(11), "79927398713"),
-    (schemes.ean_13(), "4006381333931"),
+    (checkdigit.luhn(11), "79927398713"),
+    (schemes.weighted_sum(13, [1, 3]), "4006381333931"),  // This is an EAN-13.
     (schemes.isbn_10(), "080442957X"),
-    (schemes.verhoeff(4), "2363"),
-    (schemes.mod_97(22), "WEST12345698765432GB82"),
+    (checkdigit.verhoeff(4), "2363"),
+    (schemes.iban(22), "WEST12345698765432GB82"),
   ] {
     expect machine.is_valid(code)
     expect not machine.is_valid("{code[..code.size - 1]}5")

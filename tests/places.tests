@@ -3,8 +3,7 @@ import checkdigit {
   BadPlaces, Figure, Format, Machine, Mix, Sampling, Tally, count, estimate, luhn, rank, score,
 }
 import ./model
-import ./rankings { four_schemes, mod_97 }
-import ./schemes { digits, isbn_10, weighted_sum }
+import ./schemes { digits, four_schemes, isbn_10, mod_97, weighted_sum }
 
 test "a rate and a score have as many places as I ask for" {
   report = count(luhn(16))
@@ -69,7 +68,7 @@ test "more places tell two close scores apart" {
 }
 
 test "whole numbers keep the ranks apart, and show 100% only where nothing was missed" {
-  ranking = rank(four_schemes() + [("mod 97", mod_97(10, accepts_zeros: false))])
+  ranking = rank(four_schemes() + [("mod 97", count(mod_97(10, accepts_zeros: false)))])
   expect rows(ranking.to_text(places: 0)) == [
     "1 mod 97 100% 100% 100% 100% 100% none",
     "2 Verhoeff 99% 100% 100% 94% 96% swap across 1",

@@ -5,8 +5,8 @@ import checkdigit {
   Figure, Kind, Miss, Mix, Rank, RankingError, Report, Sampling, ScoreValue, Standing, Tally,
 }
 import random
-import ./against_model { machine_of }
 import ./model
+import ./schemes { machine_of }
 
 const columns: List<Kind> = [
   :substitution,

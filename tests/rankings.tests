@@ -2,19 +2,10 @@ import checkdigit {
   Format, Machine, Mix, Ranking, RankingError, Report, Sampling, count, damm, estimate, luhn, rank,
   score, verhoeff,
 }
-import ./schemes { digits, weighted_sum }
+import ./schemes { digits, four_schemes, mod_97, weighted_sum }
 
 fn summary(ranking: Ranking) -> List<Text> {
   ranking.standings.map(standing => "{standing.rank} {standing.name} {standing.score}")
-}
-
-pub fn four_schemes() -> List<(Text, Report)> {
-  [
-    ("1-3", count(weighted_sum(10, [1, 3]))),
-    ("Luhn", count(luhn(10))),
-    ("Damm", count(damm(10))),
-    ("Verhoeff", count(verhoeff(10))),
-  ]
 }
 
 test "schemes come back best first" {
@@ -34,20 +25,12 @@ test "equal scores share a rank and stay in my order, and the next rank skips" {
     == [true, true, false, false]
 }
 
-// Accepts the numbers that leave 1 when divided by 97, and perhaps the one that's all zeros.
-pub fn mod_97(length: Int, accepts_zeros: Bool) -> Report {
-  count(
-    Machine.new(
-      Format.new(digits, length),
-      start: (0, true),
-      step: ((rest, is_zero), _, digit) => ((rest * 10 + digit) % 97, is_zero and digit == 0),
-      accepts: ((rest, is_zero)) => rest == 1 or (is_zero and accepts_zeros),
-    )
-  )
-}
-
 test "a difference that no float could hold decides a rank" {
-  ranking = rank([("A", mod_97(24, true)), ("B", mod_97(25, true)), ("C", mod_97(24, false))])
+  ranking = rank([
+    ("A", count(mod_97(24, accepts_zeros: true))),
+    ("B", count(mod_97(25, accepts_zeros: true))),
+    ("C", count(mod_97(24, accepts_zeros: false))),
+  ])
   expect summary(ranking) == ["1 C 100.00%", "2 B 99.99%", "3 A 99.99%"]
   expect ranking.standings[1].score.value() == ranking.standings[2].score.value()
 }

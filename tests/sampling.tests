@@ -26,7 +26,7 @@ fn expect_close_estimates(machine: Machine) {
   }
 }
 
-test "estimates are close to the exact rates" { expect_close_estimates(schemes.verhoeff(5)) }
+test "estimates are close to the exact rates" { expect_close_estimates(checkdigit.verhoeff(5)) }
 
 test "valid codes are equally likely, even if some beginnings have more endings than others" {
   // A code is valid if it starts with 0, or ends with 0.
@@ -46,7 +46,7 @@ test "a sample is an estimate even if it's sure to have every code" {
 }
 
 test "the seed decides the sample" {
-  luhn = schemes.luhn(6)
+  luhn = checkdigit.luhn(6)
   reports = [1, 1, 2].map(seed => {
     checkdigit.estimate(luhn.format, code => luhn.is_valid(code), 1, Sampling { codes: 20, seed })
   })

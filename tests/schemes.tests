@@ -1,29 +1,8 @@
-// Well-known schemes, whose codes and detection rates have been published.
-import checkdigit { Format, Machine, StateLimit }
+// The schemes that several files of tests examine, besides the package's ready-made ones.
+import checkdigit { Format, Machine, Report, StateLimit, count, damm, luhn, verhoeff }
+import ./model { Scheme }
 
 pub const digits = "0123456789"
-
-pub fn luhn(length: Int, max_states: StateLimit = 2000) -> Machine {
-  Machine.new(
-    Format.new(digits, length),
-    start: 0,
-    step: (sum, position, digit) => {
-      value = if (length - position) % 2 == 0 { digit * 2 } else { digit }
-      (sum + value / 10 + value % 10) % 10
-    },
-    accepts: sum => sum == 0,
-    max_states,
-  )
-}
-
-pub fn ean_13() -> Machine {
-  Machine.new(
-    Format.new(digits, 13),
-    start: 0,
-    step: (sum, position, digit) => (sum + digit * (1 + position % 2 * 2)) % 10,
-    accepts: sum => sum == 0,
-  )
-}
 
 pub fn isbn_10() -> Machine {
   Machine.new(
@@ -34,28 +13,8 @@ pub fn isbn_10() -> Machine {
   )
 }
 
-// The product in the dihedral group of order 10.
-fn dihedral(a: Int, b: Int) -> Int {
-  turn = if a < 5 { a + b } else { a - b }
-  turn.floor_mod(5) + if (a < 5) == (b < 5) { 0 } else { 5 }
-}
-
-pub fn verhoeff(length: Int) -> Machine {
-  permutation = [1, 5, 7, 6, 2, 8, 3, 0, 9, 4]
-  Machine.new(
-    Format.new(digits, length),
-    start: 0,
-    step: (product, position, digit) => {
-      var permuted = digit
-      for _ in 0..(length - 1 - position) % 8 { permuted = permutation[permuted] }
-      dihedral(permuted, product)
-    },
-    accepts: product => product == 0,
-  )
-}
-
 // ISO 7064's MOD 97-10, as an IBAN uses it: a letter stands for two digits.
-pub fn mod_97(length: Int) -> Machine {
+pub fn iban(length: Int) -> Machine {
   Machine.new(
     Format.new("0123456789ABCDEFGHIJKLMNOPQRSTUVWXYZ", length)
       .allowing(digits, first: length - 2, last: length - 1),
@@ -73,4 +32,44 @@ pub fn weighted_sum(length: Int, weights: [Int]) -> Machine {
     step: (sum, position, digit) => (sum + digit * weights[position % weights.size]) % 10,
     accepts: sum => sum == 0,
   )
+}
+
+// Accepts the numbers that leave 1 when divided by 97, and perhaps the one that's all zeros.
+pub fn mod_97(length: Int, accepts_zeros: Bool) -> Machine {
+  Machine.new(
+    Format.new(digits, length),
+    start: (0, true),
+    step: ((rest, is_zero), _, digit) => ((rest * 10 + digit) % 97, is_zero and digit == 0),
+    accepts: ((rest, is_zero)) => rest == 1 or (is_zero and accepts_zeros),
+  )
+}
+
+// Returns four named reports to rank, with the worst first.
+pub fn four_schemes() -> List<(Text, Report)> {
+  [
+    ("1-3", count(weighted_sum(10, [1, 3]))),
+    ("Luhn", count(luhn(10))),
+    ("Damm", count(damm(10))),
+    ("Verhoeff", count(verhoeff(10))),
+  ]
+}
+
+// Builds one of the model's random schemes with the package.
+pub fn machine_of(scheme: Scheme, max_states: StateLimit = 2000) -> Machine {
+  Machine.new(
+    format_of(scheme),
+    start: 0,
+    step: (state, position, value) => scheme.next[position][state][value],
+    accepts: state => scheme.accepting[state],
+    max_states,
+  )
+}
+
+pub fn format_of(scheme: Scheme) -> Format {
+  var format = Format.new(Text.from_chars(scheme.alphabet), scheme.allowed.size, scheme.look_alikes)
+  for position, symbols in scheme.allowed {
+    format = format.allowing(Text.from_chars(symbols), position, position)
+  }
+
+  format
 }

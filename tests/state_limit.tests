@@ -58,8 +58,19 @@ test "the limit counts states that aren't numbers, and those that no valid code 
 }
 
 test "Luhn's report is the same with a limit of 10" {
-  limited = checkdigit.count(schemes.luhn(16, max_states: 10))
-  by_default = checkdigit.count(schemes.luhn(16))
+  // The ready-made scheme takes no limit, so this one spells out its step.
+  doubled = [0, 2, 4, 6, 8, 1, 3, 5, 7, 9]
+  own = Machine.new(
+    Format.new(digits, 16),
+    start: 0,
+    step: (sum, position, digit) => (sum + if position % 2 == 0 { doubled[digit] } else { digit })
+      % 10,
+    accepts: sum => sum == 0,
+    max_states: 10,
+  )
+
+  limited = checkdigit.count(own)
+  by_default = checkdigit.count(checkdigit.luhn(16))
   expect "{limited}" == "{by_default}"
   expect limited.rates() == by_default.rates() and limited.misses == by_default.misses
   expect limited.rates_of(:neighbor_swap) is some(swaps) and "{swaps.overall}" == "97.78%"
