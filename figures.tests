@@ -1,6 +1,4 @@
-fn tally(caught: u64, missed: u64) -> Tally {
-  Tally { caught: Nat.from_u64(caught), missed: Nat.from_u64(missed) }
-}
+import ./tests/tallies { tally }
 
 fn shown(caught: u64, missed: u64) -> Text { "{Figure.exact(tally(caught, missed))}" }
 

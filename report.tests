@@ -1,6 +1,4 @@
-fn tally(caught: u64, missed: u64) -> Tally {
-  Tally { caught: Nat.from_u64(caught), missed: Nat.from_u64(missed) }
-}
+import ./tests/tallies { tally }
 
 fn swap_at(position: Size) -> Mistake {
   Mistake { kind: :neighbor_swap, position, intended: '0', typed: '9' }

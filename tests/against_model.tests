@@ -6,6 +6,7 @@ import checkdigit {
 import random
 import ./model { Scheme, Typo }
 import ./schemes { format_of, machine_of }
+import ./tallies { tally_of, times_missed }
 
 test "a machine's report is what trying every mistake gives" (seed: u64) {
   var rng = random.new(seed)
@@ -118,7 +119,7 @@ fn Trial.mistake(self) -> (Kind, Int, Char, Char) {
   (@typo.kind, @typo.position, @code[@typo.position], @typo.typed[@typo.position])
 }
 
-fn tally_of(trials: [Trial], is_included: fn(Trial) -> Bool) -> Tally {
+fn tally_trials(trials: [Trial], is_included: fn(Trial) -> Bool) -> Tally {
   Tally {
     caught: Nat.from_u64(u64(trials.count(trial => is_included(trial) and not trial.is_missed))),
     missed: Nat.from_u64(u64(trials.count(trial => is_included(trial) and trial.is_missed))),
@@ -143,10 +144,10 @@ fn expect_to_cover(
   for rates in report.rates() {
     expect report.rates_of(rates.kind) == rates
     of_kind = trials.filter(trial => trial.typo.kind == rates.kind)
-    expect rates.overall == label(tally_of(of_kind, _ => true))
+    expect rates.overall == label(tally_trials(of_kind, _ => true))
     expect of_kind.all(trial => trial.typo.position < rates.by_position.size)
     for position, figure in rates.by_position {
-      expect figure == label(tally_of(of_kind, trial => trial.typo.position == position))
+      expect figure == label(tally_trials(of_kind, trial => trial.typo.position == position))
     }
   }
 
@@ -156,7 +157,7 @@ fn expect_to_cover(
   for miss in report.misses {
     key = (miss.mistake.kind, Int(miss.mistake.position), miss.mistake.intended, miss.mistake.typed)
     same = unlisted.swap_remove(key) else panic("{miss.mistake} isn't missed, or is listed twice")
-    expect miss.figure == label(tally_of(same, _ => true))
+    expect miss.figure == label(tally_trials(same, _ => true))
     expect same.any(trial => {
       trial.is_missed
         and trial.code == miss.intended.char_list()
@@ -191,37 +192,28 @@ fn confusion(miss: Miss) -> List<(Int, Char, Char, Bool)> {
   places.map(at => (at, min(a[at], b[at]), max(a[at], b[at]), a[at] == a[places[0]]))
 }
 
-// Look-alikes rank above all else, and then a mistake that's missed in more codes ranks higher.
-fn rank(miss: Miss) -> (Bool, u64) {
-  missed = match miss.figure {
-    :exact(tally) | :estimate(tally) => tally.missed.to_u64() else panic("there are few codes")
-  }
-
-  (miss.mistake.kind is :look_alike, missed)
+// Look-alikes are the easiest to confuse, and then the mistakes that are missed in more codes.
+fn confusability(miss: Miss) -> (Bool, u64) {
+  (miss.mistake.kind is :look_alike, times_missed(miss))
 }
 
 fn expect_one_pair_for_each_confusion(report: Report) {
   pairs = report.confusable_pairs()
-  expect pairs.map(rank).reversed().is_sorted()
+  expect pairs.map(confusability).reversed().is_sorted()
 
   var unlisted = report.misses.group_by(confusion)
   for pair in pairs {
     alike = unlisted.swap_remove(confusion(pair)) else panic("{pair} repeats another pair")
-    expect alike.has(pair) and alike.all(miss => rank(miss) <= rank(pair))
+    expect alike.has(pair) and alike.all(miss => confusability(miss) <= confusability(pair))
   }
 
   expect unlisted.is_empty()
 }
 
 fn cell(figure: Figure, places: Int) -> Text {
-  match figure {
-    :exact(tally) => percentage(tally, places)
-    :estimate(tally) => "est. {percentage(tally, places)}"
-  }
-}
-
-fn percentage(tally: Tally, places: Int) -> Text {
-  model.percentage(tally.caught, tally.caught.add(tally.missed), places)
+  label = if figure is :estimate(_) { "est. " } else { "" }
+  tally = tally_of(figure)
+  "{label}{model.percentage(tally.caught, tally.caught.add(tally.missed), places)}"
 }
 
 // report.tests checks how the columns are lined up, so this ignores the spaces between them.

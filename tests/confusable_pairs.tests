@@ -1,5 +1,5 @@
 import checkdigit { Format, Machine }
-import ./schemes
+import ./tallies { times_missed }
 
 test "look-alikes come first, and each pair of symbols is listed once" {
   // Symbols whose values differ by 3 can't be told apart.
@@ -31,12 +31,9 @@ test "mistakes that are missed in more codes come earlier" {
   report = checkdigit.count(checkdigit.verhoeff(6))
   pairs = report.confusable_pairs()
   expect pairs.size * 2 == report.misses.size
+  expect pairs.all(pair => pair.figure is :exact(_))
 
-  counts = pairs.map(pair => {
-    :exact(tally) = pair.figure else panic("a machine's figures are exact")
-    tally.missed.to_u64() else panic("there are only 100,000 valid codes")
-  })
-
+  counts = pairs.map(times_missed)
   expect counts.reversed().is_sorted() and counts.first() != counts.last()
 }
 

@@ -1,5 +1,5 @@
 import big { Nat }
-import checkdigit { Format, Kind, Machine, NoValidCodes, Report }
+import checkdigit { Format, Kind, Machine, NoValidCodes, Report, Tally }
 import ./schemes
 
 fn overall(report: Report, kind: Kind) -> Text {
@@ -44,11 +44,8 @@ test "counts stay exact far beyond 128 bits" {
   codes = Nat.from_u64(10).pow(57)
   swaps = report.rates_of(:neighbor_swap) else panic("neighbor swaps are always examined")
   expect swaps.by_position.size == 59
-  for figure in swaps.by_position {
-    :exact(tally) = figure else panic("a machine's figures are exact")
-    expect tally.missed == codes.mul(Nat.from_u64(2))
-    expect tally.caught == codes.mul(Nat.from_u64(88))
-  }
+  expected = Tally { caught: codes.mul(Nat.from_u64(88)), missed: codes.mul(Nat.from_u64(2)) }
+  for figure in swaps.by_position { expect figure == :exact(expected) }
 }
 
 test "a position's later symbols replace its earlier ones, and keep their values" {

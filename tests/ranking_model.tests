@@ -7,6 +7,7 @@ import checkdigit {
 import random
 import ./model
 import ./schemes { machine_of }
+import ./tallies { tally_of, times_missed }
 
 const columns: List<Kind> = [
   :substitution,
@@ -197,18 +198,8 @@ fn is_above(a: Fraction?, b: Fraction?) -> Bool {
 
 fn nat(number: Int) -> Nat { Nat.from_u64(u64(number)) }
 
-fn tally_of(figure: Figure) -> Tally {
-  match figure {
-    :exact(tally) | :estimate(tally) => tally
-  }
-}
-
 fn share(value: ScoreValue) -> F64 {
   match value {
     :exact(number) | :estimate(number) => number
   }
-}
-
-fn times_missed(miss: Miss) -> u64 {
-  tally_of(miss.figure).missed.to_u64() else panic("there are few codes")
 }

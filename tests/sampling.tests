@@ -1,12 +1,7 @@
 import checkdigit { Figure, Format, Machine, Report, Sampling, ValidCodesTooRare }
 import random
 import ./schemes
-
-fn rate(figure: Figure) -> F64? {
-  match figure {
-    :exact(tally) | :estimate(tally) => tally.detection_rate()
-  }
-}
+import ./tallies { tally_of }
 
 fn figures(report: Report) -> List<Figure> {
   report.rates().flat_map(rates => [rates.overall] + rates.by_position)
@@ -19,7 +14,7 @@ fn expect_close_estimates(machine: Machine) {
     figures(checkdigit.estimate(machine.format, code => machine.is_valid(code), 1, sampling))
   expect sampled.size == exact.size
   for index, figure in sampled {
-    match (rate(figure), rate(exact[index])) {
+    match (tally_of(figure).detection_rate(), tally_of(exact[index]).detection_rate()) {
       (some(estimate), some(truth)) => expect (estimate - truth).abs() < 0.03
       (estimate, truth) => expect estimate == truth
     }

@@ -1,6 +1,6 @@
-import big { Nat }
 import checkdigit { Format, Kind, Mix, NotExamined, Sampling, count, damm, estimate, luhn, score }
 import ./schemes { digits, weighted_sum }
+import ./tallies { times_missed }
 
 test "a score is the weighted mean of the unrounded rates" {
   by_luhn = score(count(luhn(10)))
@@ -82,7 +82,7 @@ test "on a tie, the weakest kind is the earliest column, and its miss is the fir
 test "the weakest kind comes with its miss that's missed in the most codes" {
   weakest = score(count(damm(10))).weakest else panic("Damm misses some swaps across 1")
   expect weakest.kind == :gap_swap(1) and "{weakest.miss.mistake}" == "5_9 as 9_5 at position 7"
-  expect weakest.miss.figure is :exact(tally) and tally.missed == Nat.from_u64(6_000_000)
+  expect weakest.miss.figure is :exact(_) and times_missed(weakest.miss) == 6_000_000
 }
 
 test "there's no weakest kind if nothing that the score covers was missed" {
