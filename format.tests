@@ -12,8 +12,6 @@ test "a symbol is a character, and not a byte" {
 test "a format that makes no sense is refused" {
   expect Format.new("", 3) fails :no_symbols
   expect Format.new("010", 3) fails :repeated_symbol('0')
-  expect Format.new("01", 0) fails :bad_length(0)
-  expect Format.new("01", -1) fails :bad_length(-1)
 
   format = Format.new("01", 3)
   expect format.allowing("", 0, 0) fails :no_symbols

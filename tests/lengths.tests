@@ -20,6 +20,11 @@ fn Maker.promptly(self, length: Int) -> Int {
   tasks.isolated(limits, f: () => @format(length).length())
 }
 
+test "a length under 1 is refused" {
+  length = each(0, -1, Int.min_value())
+  expect each(Maker.all).format(length) fails FormatError.bad_length(length)
+}
+
 test "a length over 1,000 is refused at once" {
   length = each(1001, 12345678, 79927398713)
   expect each(Maker.all).promptly(length) fails FormatError.bad_length(length)

@@ -1,5 +1,5 @@
-// A plain version of scores and rankings, from the ticket's words. It starts from a report's rates
-// and misses, which against_model.tests checks.
+// A plain version of scores and rankings, which shares no code with the package's. It starts from a
+// report's rates and misses, which against_model.tests checks.
 import big { Nat }
 import checkdigit {
   Figure, Kind, Miss, Mix, Rank, RankingError, Report, Sampling, ScoreValue, Standing, Tally,

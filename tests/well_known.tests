@@ -1,4 +1,4 @@
-import checkdigit { FormatError, damm, luhn, verhoeff }
+import checkdigit { damm, luhn, verhoeff }
 import random
 
 test "the ready-made schemes accept their published codes" {
@@ -6,13 +6,6 @@ test "the ready-made schemes accept their published codes" {
   expect verhoeff(4).is_valid("2363") and not verhoeff(4).is_valid("2336")
   expect verhoeff(13).is_valid("1234567890120")
   expect damm(4).is_valid("5724") and not damm(4).is_valid("5742")
-}
-
-test "a bad length is refused" {
-  length = each(0, -1, Int.min_value())
-  expect luhn(length) fails FormatError.bad_length(length)
-  expect verhoeff(length) fails FormatError.bad_length(length)
-  expect damm(length) fails FormatError.bad_length(length)
 }
 
 test "they have the look-alikes that they're given, and no others" {
