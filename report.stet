@@ -5,7 +5,7 @@ import ./figures { BadPlaces, Figure, Places, Tally, checked_places, shows_100, 
 import ./format { Format }
 import ./mistakes { Group, Kind, Mistake }
 
-part proofs/report
+part report_table, confusable_pairs, proofs/report
 
 // How many valid codes the figures cover: either all that there are, or a sample.
 pub type Basis = all_codes(Nat) | sample(Size)
@@ -41,6 +41,11 @@ pub Miss is Shown {
   fn text(self) -> Text {
     "{@intended} typed as {@typed} ({@mistake.kind} at position {@mistake.position})"
   }
+}
+
+// Whether this is missed in more codes than another.
+internal fn Miss.is_commoner_than(self, other: Miss) -> Bool {
+  @figure.tally().missed.compare(other.figure.tally().missed) > 0
 }
 
 // A mistake that changes two symbols is counted at the position of the first.
@@ -89,89 +94,6 @@ pub type Report {
         and tally.missed.value() == missed_at(@outcomes, kind, position)
     }
   }
-
-// Shows a table of detection rates, with a column for each kind and a row for each position. Any
-// look-alikes that the validator wasn't asked about are named below it.
-pub Report is Shown {
-  fn text(self) -> Text { @printed(usual_places) }
-}
-
-// Shows the table with 0 to 10 decimal places in each percentage.
-pub fn Report.to_text(self, places: Int) -> Text fails BadPlaces {
-  claim succeeds == (0 <= places <= 10)
-
-  @printed(checked_places(places))
-}
-
-fn Report.printed(self, places: Places) -> Text {
-  rows = @rows(places)
-  grid = unicode.format_table(rows, List.filled(rows[0].size, unicode.Align.right))
-  shown = "Mistakes caught, {@basis}\n{grid.trim_end()}"
-  if @unasked_look_alikes.is_empty() { return shown }
-  names = @unasked_look_alikes.map(name_of).join(", ")
-  "{shown}\nLook-alikes counted as caught without asking the validator: {names}"
-}
-
-// A character that could break the line, such as a newline, is named by its code point.
-fn name_of(character: Char) -> Text {
-  if not character.is_unsafe_to_print() { return "{character}" }
-  "U+{Int(character).hex(4).upper_ascii()}"
-}
-
-// Returns the table's cells: the headings, a row for each position, and then the overall rates.
-fn Report.rows(self, places: Places) -> List<List<Text>> {
-  claim result.size == @length + 2 and every row in result { row.size == @tallies.size + 1 }
-
-  // After a miss, its kind's column has no 100% in the row of its position, or in the last.
-  claim every miss in @misses {
-    every column, kind in @tallies.keys() {
-      if kind == miss.mistake.kind {
-        not shows_100(result[miss.mistake.position + 1][column + 1], places)
-          and not shows_100(result[@length + 1][column + 1], places)
-      }
-    }
-  }
-
-  claim if @basis is :sample(_) {
-    every row in result[1..] {
-      every cell in row[1..] { cell == "" or cell.starts_with("est. ") }
-    }
-  }
-
-  // Each cell is its own kind's figure at its own position, with these places.
-  claim if @rates() returns all {
-    shows(result[@length + 1], all.map(rates => some(rates.overall)), places)
-      and every at in 0..@length {
-        shows(result[at + 1], all.map(rates => rates.by_position.get(at)), places)
-      }
-  }
-
-  columns = @rates()
-  var rows: List<List<Text>> = [["position"] + columns.map(rates => "{rates.kind}")]
-  for position in 0..@length {
-    invariant rows.size == position + 1 and rows[0].size == columns.size + 1
-    invariant every at in 0..position {
-      shows(rows[at + 1], columns.map(rates => rates.by_position.get(at)), places)
-    }
-
-    rows.push(row("{position}", columns.map(rates => rates.by_position.get(position)), places))
-  }
-
-  rows.push(row("overall", columns.map(rates => some(rates.overall)), places))
-  rows
-}
-
-// A kind that can't start at a position has no figure there.
-fn row(take heading: Text, figures: [Figure?], places: Places) -> List<Text> {
-  claim shows(result, figures, places)
-
-  var cells: List<Text> = [heading]
-  for figure in figures {
-    cells.push(if figure is some(rate) { rate.printed(places) } else { "" })
-  }
-
-  cells
-}
 
 // Some codes, or parts of codes: how many there are, and one of them.
 internal data Codes { count: Nat, example: List<Char> }
@@ -284,56 +206,6 @@ pub fn Report.rates_of(self, kind: Kind) -> Rates? {
   labeled_rates(@basis, kind, try @tallies.get(kind))
 }
 
-// Returns the pairs of valid codes that are easiest to confuse: look-alikes first, and then the
-// mistakes that are missed in the most codes. Unlike `misses`, this has just one pair for a mistake
-// and its reverse, and doesn't repeat a look-alike as a substitution.
-pub fn Report.confusable_pairs(self) -> List<Miss> {
-  claim every pair in result { @misses.has(pair) }
-
-  // No miss is lost: it has a pair, which ranks at least as high.
-  claim every miss in @misses { miss.is_covered_by(result) }
-  claim are_ranked_without_repeats(result)
-
-  var ranked = copy @misses
-  ranked.sort_with(is_more_confusable)
-  spec all = ranked
-  prove every later, b in all {
-    every a in all[..later] { not b.outranks(a) }
-  }
-
-  var seen = Set<(Kind, Size, Char, Char)>(), pairs = List<Miss>()
-  for done, miss in take ranked {
-    invariant every pair in pairs { all[..done].has(pair) }
-    invariant every earlier in all[..done] { earlier.is_covered_by(pairs) }
-    invariant are_ranked_without_repeats(pairs)
-    invariant every other: Mistake {
-      seen.has(key_of(other)) == any pair in pairs { pair.mistake.confuses_same_as(other) }
-    }
-
-    key = key_of(miss.mistake)
-    if seen.has(key) { continue }
-    seen.add(key)
-    pairs.push(miss)
-  }
-
-  pairs
-}
-
-// A mistake has the same key as its reverse, and a look-alike as its substitution.
-fn key_of(mistake: Mistake) -> (Kind, Size, Char, Char) {
-  Mistake { kind, position, intended, typed } = mistake
-  general_kind: Kind = if kind is :look_alike { :substitution } else { kind }
-  (general_kind, position, min(intended, typed), max(intended, typed))
-}
-
-fn is_more_confusable(a: Miss, b: Miss) -> Bool {
-  claim result == a.outranks(b)
-
-  is_look_alike = a.mistake.kind is :look_alike
-  if is_look_alike != (b.mistake.kind is :look_alike) { return is_look_alike }
-  a.figure.tally().missed.compare(b.figure.tally().missed) > 0
-}
-
 fn labeled_rates(basis: Basis, kind: Kind, tallies: [Tally]) -> Rates {
   claim result.kind == kind and result.has_labels_of(basis) and result.adds_up()
   claim result.by_position.size == tallies.size
@@ -441,26 +313,4 @@ pub spec fn Rates.admits(self, miss: Miss) -> Bool {
   position = miss.mistake.position
   position < @by_position.size
     and 0 < miss.figure.missed() <= @by_position[position].missed() <= @overall.missed()
-}
-
-pub spec fn Miss.outranks(self, other: Miss) -> Bool {
-  match (@mistake.kind is :look_alike, other.mistake.kind is :look_alike) {
-    (true, false) => true
-    (false, true) => false
-    else => @figure.missed() > other.figure.missed()
-  }
-}
-
-pub spec fn Miss.is_covered_by(self, pairs: [Miss]) -> Bool {
-  any pair in pairs {
-    pair.mistake.confuses_same_as(@mistake) and not @outranks(pair)
-  }
-}
-
-pub spec fn are_ranked_without_repeats(pairs: [Miss]) -> Bool {
-  every later, b in pairs {
-    every a in pairs[..later] {
-      not b.outranks(a) and not a.mistake.confuses_same_as(b.mistake)
-    }
-  }
 }

@@ -192,15 +192,11 @@ fn commonest_miss(report: Report, kind: Kind) -> Miss {
     }
 
     if miss.mistake.kind != kind { continue }
-    if commonest is some(found) and not is_commoner(miss, report.misses[found]) { continue }
+    if commonest is some(found) and not miss.is_commoner_than(report.misses[found]) { continue }
     commonest = at
   }
 
   report.misses[commonest else panic("a report lists each mistake that it counts as missed")]
-}
-
-fn is_commoner(a: Miss, b: Miss) -> Bool {
-  a.figure.tally().missed.compare(b.figure.tally().missed) > 0
 }
 
 // The claims are written in terms of these definitions.

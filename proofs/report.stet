@@ -38,20 +38,6 @@ internal spec fn Report.adds_groups_to(
   }
 }
 
-// Whether a row's cells are these figures, keep their labels, and hide none of their misses.
-spec fn shows(row: [Text], figures: [Figure?], places: Places) -> Bool {
-  row.size == figures.size + 1 and every column, figure in figures {
-    cell = row[column + 1]
-    if figure is some(rate) {
-      cell == rate.printed(places)
-        and (rate is :exact(_) or cell.starts_with("est. "))
-        and (rate.missed() == 0 or not shows_100(cell, places))
-    } else {
-      cell == ""
-    }
-  }
-}
-
 proof fn miss_is_admitted(report: Report, rates: Rates, miss: Miss) {
   require report.gives(rates), report.misses.has(miss), miss.mistake.kind == rates.kind
   claim rates.admits(miss)
