@@ -5,15 +5,19 @@
 // read the same symbols after it, so the beginnings and endings of codes are counted just once, for
 // each pair of states. That leaves only the few positions that a mistake spans to be followed.
 import big { Nat }
+import ./figures { Tally }
 import ./format { count_by_first_symbol, each_code_is_listed_once }
 import ./machine { Machine, State, start_state, stuck }
 import ./mistakes { Change, Group, Mistake }
-import ./report { Codes, Report }
+import ./report { Report }
 
 part proofs/paired_states, proofs/counts
 
 // The states of the copy that reads the intended code, and of the one that reads the typed code.
 type Pair = (State, State)
+
+// Some codes, or parts of codes: how many there are, and one of them.
+data Codes { count: Nat, example: List<Char> }
 
 // The parts of intended codes that lead to each pair, or that lead on from it. Pairs with none are
 // left out, which in a good scheme is nearly all of them.
@@ -123,7 +127,7 @@ fn Counter.record(self, group: [Mistake], edit walks: Walks, edit report: Report
     missed = if possible is none { none } else { @missed(mistake, edit walks) }
     caught = (possible?.count else Nat.zero()).checked_sub(missed?.count else Nat.zero())
       else panic("a mistake is only missed where it can be made")
-    report.record(mistake, caught, missed)
+    report.record(mistake, Tally { caught, missed: missed?.count else Nat.zero() }, missed?.example)
   }
 }
 

@@ -95,9 +95,6 @@ pub type Report {
     }
   }
 
-// Some codes, or parts of codes: how many there are, and one of them.
-internal data Codes { count: Nat, example: List<Char> }
-
 // Starts a report in which no mistakes have been made.
 internal fn Report.new(take basis: Basis, format: Format, widest_gap: Size) -> Report {
   claim result.basis == basis and result.outcomes.size == 0 and result.misses.size == 0
@@ -127,39 +124,37 @@ internal fn Report.new(take basis: Basis, format: Format, widest_gap: Size) -> R
   }
 }
 
-// Records what became of one mistake. It can't be recorded as missed without an example.
-internal fn Report.record(edit self, mistake: Mistake, take caught: Nat, missed: Codes?) {
-  proved require if missed is some(codes) {
-    codes.count.value() > 0 and mistake.can_be_made_in(codes.example)
-  }
+// Records what became of one mistake. `example` is a code that it's missed in, if there is one.
+internal fn Report.record(edit self, mistake: Mistake, take tally: Tally, example: [Char]?) {
+  proved require (example is not none) == (tally.missed.value() > 0)
+  proved require if example is some(code) { mistake.can_be_made_in(code) }
 
   claim @outcomes
     == old @outcomes
-      + [Outcome { mistake, caught: caught.value(), missed: missed?.count.value() else 0 }]
+      + [Outcome { mistake, caught: tally.caught.value(), missed: tally.missed.value() }]
   claim @adds_to(old self, [mistake])
-  claim @misses.size == old @misses.size + if missed is none { 0 } else { 1 }
+  claim @misses.size == old @misses.size + if example is none { 0 } else { 1 }
   claim (old @misses).is_prefix_of(@misses)
-  claim if missed is some(codes) {
+  claim if example is some(code) {
     @misses.last() is some(miss)
       and miss.mistake == mistake
-      and miss.intended.char_list() == codes.example
-      and miss.intended == Text.from_chars(codes.example)
-      and miss.typed == Text.from_chars(mistake.applied_to(codes.example))
+      and miss.intended.char_list() == code
+      and miss.intended == Text.from_chars(code)
+      and miss.typed == Text.from_chars(mistake.applied_to(code))
   }
 
-  tally = Tally { caught, missed: missed?.count else Nat.zero() }
   edit by_position = @tallies.get(mistake.kind) else panic("the report has each kind that's tried")
   by_position[mistake.position] = by_position[mistake.position].plus(tally)
   @outcomes = proof_only(
     @outcomes + [Outcome { mistake, caught: tally.caught.value(), missed: tally.missed.value() }]
   )
 
-  if missed is some(codes) {
-    typed = mistake.made_in(codes.example) else panic("a mistake can be made in its example")
+  if example is some(code) {
+    typed = mistake.made_in(code) else panic("a mistake can be made in its example")
     @misses.push(Miss {
       mistake,
       figure: @basis.label(tally),
-      intended: Text.from_chars(codes.example),
+      intended: Text.from_chars(code),
       typed: Text.from_chars(typed),
     })
   }

@@ -6,12 +6,8 @@ fn swap_at(position: Size) -> Mistake {
 
 fn report_of_swaps(basis: Basis) -> Report {
   var report = Report.new(basis, Format.new("09", 3), widest_gap: 1)
-  report.record(swap_at(0), caught: Nat.from_u64(4), missed: none)
-  report.record(swap_at(1), caught: Nat.from_u64(1), missed: Codes {
-    count: Nat.from_u64(2),
-    example: "909".char_list(),
-  })
-
+  report.record(swap_at(0), tally(4, 0), example: none)
+  report.record(swap_at(1), tally(1, 2), example: "909".char_list())
   report
 }
 

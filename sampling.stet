@@ -3,9 +3,10 @@
 // Valid codes are drawn at random, and then every mistake is made in each of them.
 import big { Nat }
 import random
+import ./figures { Tally }
 import ./format { Format }
 import ./mistakes { Group, Mistake }
-import ./report { Codes, Report }
+import ./report { Report }
 
 pub type Count = Size where it >= 1
 
@@ -76,8 +77,8 @@ internal fn estimate<E>(
       prove mistake.group() == group
       prove codes == in_group(sample, mistake.group())
       proof group_has_all(mistake, sample, format, is_valid)
-      (caught, missed) = try_in_each(codes, mistake, format, is_valid)
-      report.record(mistake, caught, missed)
+      (tally, example) = try_in_each(codes, mistake, format, is_valid)
+      report.record(mistake, tally, example)
     }
   }
 
@@ -108,30 +109,29 @@ fn draw_valid_code<E>(
   none
 }
 
-// Returns how many of these codes the mistake is caught in, and those that it's missed in.
+// Returns how many of these codes the mistake is caught and missed in, and the first that it's
+// missed in.
 fn try_in_each<E>(
   codes: [List<Char>],
   mistake: Mistake,
   format: Format,
   is_valid: fn(Str) -> Bool fails E,
-) -> (Nat, Codes?) fails E {
+) -> (Tally, List<Char>?) fails E {
   spec times_missed = times_accepted(mistake, codes, format, is_valid)
 
-  // This doesn't call `is_valid`, so it holds even for a validator that has effects.
-  claim if succeeds {
-    if result.1 is some(found) {
-      found.count.value() > 0 and codes.has(found.example) and mistake.can_be_made_in(found.example)
-    }
+  // These don't call `is_valid`, so they hold even for a validator that has effects.
+  claim if succeeds { (result.1 is not none) == (result.0.missed.value() > 0) }
+  claim if succeeds and result.1 is some(found) {
+    codes.has(found) and mistake.can_be_made_in(found)
   }
 
-  claim if succeeds { result.0.value() + times_missed == mistake.times_made(codes) }
   claim if succeeds {
-    if result.1 is some(found) {
-      found.count.value() == times_missed
-        and is_accepted(format, is_valid, mistake.applied_to(found.example))
-    } else {
-      times_missed == 0
-    }
+    result.0.missed.value() == times_missed
+      and result.0.caught.value() + times_missed == mistake.times_made(codes)
+  }
+
+  claim if succeeds and result.1 is some(found) {
+    is_accepted(format, is_valid, mistake.applied_to(found))
   }
 
   var caught: u64 = 0, missed: u64 = 0, example: List<Char>? = none
@@ -155,8 +155,7 @@ fn try_in_each<E>(
     }
   }
 
-  missed_in = example.map(code => Codes { count: Nat.from_u64(missed), example: code })
-  (Nat.from_u64(caught), missed_in)
+  (Tally { caught: Nat.from_u64(caught), missed: Nat.from_u64(missed) }, example)
 }
 
 // Whether a code fits the format, and the caller's function says that it's valid.
