@@ -140,7 +140,8 @@ pub fn Format.look_alikes_of(self, symbol: Char) -> List<Char> {
 }
 
 // Returns the characters that look like a symbol which some position allows, and aren't allowed
-// there, in order of code point.
+// there, in order of code point. A validator is never asked about a code that doesn't fit, so a
+// sampled report has this list as its `unasked_look_alikes`.
 internal fn Format.unfit_look_alikes(self) -> List<Char> {
   claim every other: Char { result.has(other) == @is_unfit_look_alike(other) }
   claim result.is_sorted() and result.all_distinct(other => other)

@@ -66,7 +66,8 @@ pub type Report {
   // These are in order of kind, and then of position.
   pub readonly misses: List<Miss>,
   // The characters that look like a symbol, but aren't allowed in its place, in order of code
-  // point. A sample counts them as caught without asking the validator. A count has none.
+  // point. These are the format's "unfit" look-alikes. A sample counts them as caught without
+  // asking the validator, so it lists them all. A count has no validator to ask, and lists none.
   pub readonly unasked_look_alikes: List<Char>,
   // Each mistake that was recorded, whether it was missed or not.
   pub readonly outcomes: ProofOnly<List<Outcome>>,
@@ -162,7 +163,7 @@ internal fn Report.record(edit self, mistake: Mistake, take tally: Tally, exampl
 
 // Puts the misses in order of kind and then of position, if they weren't recorded that way.
 internal fn Report.sort_misses(edit self) {
-  claim @has_same_heading(old self) and @outcomes == old @outcomes
+  claim @has_same_setup(old self) and @outcomes == old @outcomes
   claim is_permutation(@misses, old @misses)
 
   kinds = @tallies.keys()

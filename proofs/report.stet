@@ -1,8 +1,8 @@
 // What's known of a report while it's being filled in, and why its rates show each of its misses.
 part of report
 
-// Whether two reports have the same basis, kinds, positions and unasked look-alikes.
-internal spec fn Report.has_same_heading(self, other: Report) -> Bool {
+// Whether two reports agree in all that `Report.new` settles, and that recording leaves alone.
+internal spec fn Report.has_same_setup(self, other: Report) -> Bool {
   @basis == other.basis
     and @length == other.length
     and @unasked_look_alikes == other.unasked_look_alikes
@@ -19,7 +19,7 @@ internal spec fn Report.covers(self, groups: [Group], format: Format) -> Bool {
 
 // Whether this is an earlier report, with these mistakes recorded too.
 internal spec fn Report.adds_to(self, earlier: Report, added: [Mistake]) -> Bool {
-  @has_same_heading(earlier) and every mistake: Mistake {
+  @has_same_setup(earlier) and every mistake: Mistake {
     @times_recorded(mistake) == earlier.times_recorded(mistake) + added.count_of(mistake)
   }
 }
@@ -31,7 +31,7 @@ internal spec fn Report.adds_groups_to(
   added: [Group],
   format: Format,
 ) -> Bool {
-  @has_same_heading(earlier) and every mistake: Mistake {
+  @has_same_setup(earlier) and every mistake: Mistake {
     @times_recorded(mistake)
       == earlier.times_recorded(mistake)
         + if mistake.suits(format) { added.count_of(mistake.group()) } else { 0 }
