@@ -134,7 +134,7 @@ fn Counter.record(self, group: [Mistake], edit walks: Walks, edit report: Report
 fn without_slip(change: Change) -> Change { Change { ..change, typed: change.intended } }
 
 // Follows every beginning through a mistake's first change and its gap, to just before its last.
-// It saves the walk for a wider gap, or at the end of the widest, keeps only the wanted pairs.
+// The result has at least the pairs that are wanted.
 fn Counter.lead_up(
   self,
   first: Change,
@@ -154,35 +154,21 @@ fn Counter.lead_up(
   }
 
   if first.position == last.position { return @beginnings[first.position] }
-  var walk = @resume(first, walks.swap_remove(first), last.position)
-  furthest = min(first.position + @widest_gap + 1, @machine.format.length() - 1)
-  goes_on = last.position < furthest
-  for position in walk.position..last.position {
-    invariant every slip: Slip {
-      if slip.first == first
-          and slip.last.position == last.position
-          and slip.needs_only(@machine, last.position, is_wanted) {
-        slip.is_led_by(@machine, position, walk.paths)
-      }
-    }
-
-    invariant if goes_on { are_after(@machine, first, position, walk.paths) }
-
-    keeps_all = goes_on or position + 1 < last.position
-    walk.paths = advance(
-      @machine,
-      walk.paths,
-      position,
-      typed_correctly(@machine, position),
-      pair => { keeps_all or is_wanted(pair) },
-    )
+  walk = @resume(first, walks.swap_remove(first), last.position)
+  if @is_widest(first, last) {
+    return @walk_to_wanted(first, walk, last.position, is_wanted)
   }
 
-  if goes_on {
-    walks[first] = Walk { position: last.position, paths: walk.paths }
-  }
+  // A saved walk mustn't be pruned. `is_wanted` only knows about a last change at this position,
+  // and a pair that it would drop may still lead to a miss across a wider gap.
+  saved = @walk_to(first, walk, last.position)
+  walks[first] = saved
+  saved.paths
+}
 
-  walk.paths
+// Whether no mistake that starts with `first` is examined across a wider gap than this one.
+fn Counter.is_widest(self, first: Change, last: Change) -> Bool {
+  last.position >= min(first.position + @widest_gap + 1, @machine.format.length() - 1)
 }
 
 // Returns an earlier walk if it hasn't gone past `end`, or else starts a new one.
@@ -194,6 +180,45 @@ fn Counter.resume(self, first: Change, take earlier: Walk?, end: Size) -> Walk {
   if earlier is some(walk) and walk.position <= end { return walk }
   paths = advance(@machine, @beginnings[first.position], first.position, [first], _ => true)
   Walk { position: first.position + 1, paths }
+}
+
+// Follows a walk on to `end`, and keeps every pair.
+fn Counter.walk_to(self, first: Change, take walk: Walk, end: Size) -> Walk {
+  proved require walk.position <= end < @machine.format.length()
+  proved require are_after(@machine, first, walk.position, walk.paths)
+  claim result.position == end and are_after(@machine, first, end, result.paths)
+
+  var paths = take walk.paths
+  for position in walk.position..end {
+    invariant are_after(@machine, first, position, paths)
+
+    paths = advance(@machine, paths, position, typed_correctly(@machine, position), _ => true)
+  }
+
+  Walk { position: end, paths }
+}
+
+// Follows a walk on to `end`, and saves work by dropping the unwanted pairs in its last step.
+fn Counter.walk_to_wanted(
+  self,
+  first: Change,
+  take walk: Walk,
+  end: Size,
+  is_wanted: fn(Pair) -> Bool,
+) -> Paths {
+  proved require walk.position <= end < @machine.format.length()
+  proved require are_after(@machine, first, walk.position, walk.paths)
+  claim every slip: Slip {
+    if slip.first == first
+        and slip.last.position == end
+        and slip.needs_only(@machine, end, is_wanted) {
+      slip.is_led_by(@machine, end, result)
+    }
+  }
+
+  if walk.position == end { return walk.paths }
+  Walk { position, paths } = @walk_to(first, walk, end - 1)
+  advance(@machine, paths, position, typed_correctly(@machine, position), is_wanted)
 }
 
 // Returns the codes in which a mistake is missed.
