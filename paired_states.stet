@@ -93,37 +93,34 @@ fn Counter.record_all(self, groups: [Group], edit report: Report) {
   claim if is_right(@machine, old report) { is_right(@machine, report) }
 
   var walks = Walks()
-  for group in groups {
-    @record(group.mistakes(@machine.format), edit walks, edit report)
-  }
+  for group in groups { @record(group, edit walks, edit report) }
 }
 
-// Records some mistakes that have the same kind, position and intended symbol.
-fn Counter.record(self, group: [Mistake], edit walks: Walks, edit report: Report) {
-  proved require every mistake in group {
-    mistake.group() == group[0].group() and mistake.group().fits(@machine.format)
-  }
-
-  proved require are_walks(@machine, walks)
+// Records the mistakes of one group.
+fn Counter.record(self, group: Group, edit walks: Walks, edit report: Report) {
+  proved require group.fits(@machine.format) and are_walks(@machine, walks)
   claim are_walks(@machine, walks)
-  claim report.adds_to(old report, group)
+  claim report.adds_groups_to(old report, [group], @machine.format)
   claim if is_right(@machine, old report) { is_right(@machine, report) }
 
-  if group.is_empty() { return }
+  to_count = group.mistakes(@machine.format)
+  prove every mistake in to_count { mistake.group() == group }
+  if to_count.is_empty() { return }
 
   // The codes that a mistake can be made in are those that are valid when it isn't made.
-  first = without_slip(group[0].first_change())
-  unharmed = @lead_up(first, group[0].last_change(), edit walks, _ => true)
-  for mistake in group {
+  first = as_intended(to_count[0].first_change())
+  unharmed = @lead_up(first, to_count[0].last_change(), edit walks, _ => true)
+  for done, mistake in to_count {
+    invariant report.adds_to(old report, to_count[..done])
     invariant if is_right(@machine, old report) { is_right(@machine, report) }
 
-    spec no_slip = Slip {
-      first: without_slip(mistake.first_change()),
-      last: without_slip(mistake.last_change()),
+    spec harmless = Slip {
+      first: as_intended(mistake.first_change()),
+      last: as_intended(mistake.last_change()),
     }
 
-    proof misses_without_slip(@machine, no_slip, mistake)
-    possible = @finish(unharmed, without_slip(mistake.last_change()))
+    proof misses_of_harmless(@machine, harmless, mistake)
+    possible = @finish(unharmed, as_intended(mistake.last_change()))
     missed = if possible is none { none } else { @missed(mistake, edit walks) }
     caught = (possible?.count else Nat.zero()).checked_sub(missed?.count else Nat.zero())
       else panic("a mistake is only missed where it can be made")
@@ -131,7 +128,8 @@ fn Counter.record(self, group: [Mistake], edit walks: Walks, edit report: Report
   }
 }
 
-fn without_slip(change: Change) -> Change { Change { ..change, typed: change.intended } }
+// Returns a change that types the intended symbol after all.
+fn as_intended(change: Change) -> Change { Change { ..change, typed: change.intended } }
 
 // Follows every beginning through a mistake's first change and its gap, to just before its last.
 // The result has at least the pairs that are wanted.
@@ -288,8 +286,8 @@ fn Counter.finish(self, paths: Paths, last: Change) -> Codes? {
     invariant example is not none or count.value() == 0
     invariant every slip: Slip {
       if slip.last == last {
-        count.value() + slip.weight(@machine, last.position, _rest.entry_list())
-          == slip.weight(@machine, last.position, paths.entry_list())
+        count.value() + slip.misses_ahead(@machine, last.position, _rest.entry_list())
+          == slip.misses_ahead(@machine, last.position, paths.entry_list())
       }
     }
 
@@ -382,7 +380,7 @@ fn advance(
       slip.is_led_by(machine, position + 1, result)
     }
   } by {
-    weight_step(machine, slip, position, paths.entry_list())
+    misses_ahead_step(machine, slip, position, paths.entry_list())
   }
 
   var longer = Paths()
@@ -390,8 +388,8 @@ fn advance(
     invariant every slip: Slip {
       if slip.continues(machine, position, paths, ways, is_wanted) {
         slip.has_beginnings(machine, position + 1, longer)
-          and slip.weight(machine, position + 1, longer.entry_list())
-            == slip.weight_by_all(machine, position, paths, ways[..done])
+          and slip.misses_ahead(machine, position + 1, longer.entry_list())
+            == slip.misses_ahead_by_all(machine, position, paths, ways[..done])
       }
     }
 
@@ -401,9 +399,9 @@ fn advance(
       invariant every slip: Slip {
         if slip.continues(machine, position, paths, ways, is_wanted) {
           slip.has_beginnings(machine, position + 1, longer)
-            and slip.weight(machine, position + 1, longer.entry_list())
-                + slip.weight_by(machine, position, _rest.entry_list(), way)
-              == slip.weight_by_all(machine, position, paths, ways[..done + 1])
+            and slip.misses_ahead(machine, position + 1, longer.entry_list())
+                + slip.misses_ahead_by(machine, position, _rest.entry_list(), way)
+              == slip.misses_ahead_by_all(machine, position, paths, ways[..done + 1])
         }
       }
 
@@ -420,11 +418,11 @@ fn advance(
       spec before = longer
       add_paths(edit longer, pair, codes.count, () => codes.example + [way.intended])
       prove every slip: Slip {
-        slip.weight(machine, position + 1, longer.entry_list())
-          == slip.weight(machine, position + 1, before.entry_list())
+        slip.misses_ahead(machine, position + 1, longer.entry_list())
+          == slip.misses_ahead(machine, position + 1, before.entry_list())
             + codes.count.value() * slip.misses_by(machine, position, (intended, typed), way)
       } by {
-        weight_of_added(
+        misses_ahead_of_added(
           machine,
           slip,
           position + 1,

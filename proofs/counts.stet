@@ -1,7 +1,7 @@
 // Why following pairs of states gives the counts that trying every code would.
 //
 // Going backward, each pair's count is the number of endings that both of its states accept. Going
-// forward, each pair's count of beginnings is weighted by the misses that can follow from it. No
+// forward, each pair's count of beginnings is multiplied by the misses that can follow from it. No
 // step changes the total, which starts as all of a slip's misses, and is what `finish` adds up.
 part of paired_states
 
@@ -149,7 +149,7 @@ spec fn Slip.misses_by(self, machine: Machine, position: Int, pair: Pair, way: C
 }
 
 // How many misses these beginnings lead to. The proof keeps this the same at each position.
-spec fn Slip.weight(
+spec fn Slip.misses_ahead(
   self,
   machine: Machine,
   position: Int,
@@ -160,7 +160,7 @@ spec fn Slip.weight(
   )
 }
 
-spec fn Slip.weight_by(
+spec fn Slip.misses_ahead_by(
   self,
   machine: Machine,
   position: Int,
@@ -170,14 +170,14 @@ spec fn Slip.weight_by(
   entries.sum(entry => entry.value.count.value() * @misses_by(machine, position, entry.key, way))
 }
 
-spec fn Slip.weight_by_all(
+spec fn Slip.misses_ahead_by_all(
   self,
   machine: Machine,
   position: Int,
   paths: Paths,
   ways: [Change],
 ) -> Int {
-  ways.sum(way => @weight_by(machine, position, paths.entry_list(), way))
+  ways.sum(way => @misses_ahead_by(machine, position, paths.entry_list(), way))
 }
 
 // The ways that a code can go on at a position, if the slip is to be made in it.
@@ -273,7 +273,7 @@ spec fn Slip.misses_through(
   )
 }
 
-proof fn weight_step(
+proof fn misses_ahead_step(
   machine: Machine,
   slip: Slip,
   position: Size,
@@ -282,17 +282,17 @@ proof fn weight_step(
   require position < machine.format.length()
 
   spec ways = slip.ways(machine, position)
-  claim slip.weight(machine, position, entries)
-    == ways.sum(way => slip.weight_by(machine, position, entries, way))
+  claim slip.misses_ahead(machine, position, entries)
+    == ways.sum(way => slip.misses_ahead_by(machine, position, entries, way))
 
   if entries.last() is some(entry) {
-    weight_step(machine, slip, position, entries[..entries.size - 1])
+    misses_ahead_step(machine, slip, position, entries[..entries.size - 1])
     misses_step(machine, slip, position, entry.key)
-    weight_of_last(machine, slip, position, entries, ways)
+    misses_ahead_of_last(machine, slip, position, entries, ways)
   }
 }
 
-proof fn weight_of_last(
+proof fn misses_ahead_of_last(
   machine: Machine,
   slip: Slip,
   position: Size,
@@ -302,12 +302,12 @@ proof fn weight_of_last(
   require entries.size > 0
 
   spec last = entries[entries.size - 1]
-  claim ways.sum(way => slip.weight_by(machine, position, entries, way))
-    == ways.sum(way => slip.weight_by(machine, position, entries[..entries.size - 1], way))
+  claim ways.sum(way => slip.misses_ahead_by(machine, position, entries, way))
+    == ways.sum(way => slip.misses_ahead_by(machine, position, entries[..entries.size - 1], way))
       + last.value.count.value() * ways.sum(way => slip.misses_by(machine, position, last.key, way))
 
   if ways.size > 0 {
-    weight_of_last(machine, slip, position, entries, ways[..ways.size - 1])
+    misses_ahead_of_last(machine, slip, position, entries, ways[..ways.size - 1])
   }
 }
 
@@ -331,7 +331,7 @@ spec fn is_added(
   }
 }
 
-proof fn weight_of_added(
+proof fn misses_ahead_of_added(
   machine: Machine,
   slip: Slip,
   position: Int,
@@ -341,8 +341,8 @@ proof fn weight_of_added(
   count: Int,
 ) {
   require is_added(entries, earlier, pair, count)
-  claim slip.weight(machine, position, entries)
-    == slip.weight(machine, position, earlier)
+  claim slip.misses_ahead(machine, position, entries)
+    == slip.misses_ahead(machine, position, earlier)
       + count * slip.misses_from(machine, position, pair.0, pair.1)
 }
 
@@ -414,9 +414,9 @@ proof fn misses_of_mistake(machine: Machine, slip: Slip, mistake: Mistake) {
 }
 
 // A slip that changes nothing is missed in every valid code that it can be made in.
-proof fn misses_without_slip(machine: Machine, slip: Slip, mistake: Mistake) {
-  require slip.first == without_slip(mistake.first_change()),
-    slip.last == without_slip(mistake.last_change())
+proof fn misses_of_harmless(machine: Machine, slip: Slip, mistake: Mistake) {
+  require slip.first == as_intended(mistake.first_change()),
+    slip.last == as_intended(mistake.last_change())
   require slip.last.position < machine.format.length()
   claim slip.misses(machine) == mistake.times_made(machine.valid_codes())
 

@@ -58,7 +58,7 @@ spec fn Slip.has_beginnings(self, machine: Machine, position: Int, paths: Paths)
 
 spec fn Slip.is_led_by(self, machine: Machine, position: Int, paths: Paths) -> Bool {
   @has_beginnings(machine, position, paths)
-    and @weight(machine, position, paths.entry_list()) == @misses(machine)
+    and @misses_ahead(machine, position, paths.entry_list()) == @misses(machine)
 }
 
 // Whether these beginnings are right, and can go on in these ways with no miss being dropped.
