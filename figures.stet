@@ -54,6 +54,9 @@ fn Tally.rounded(self, all: Int) -> Int? {
     return if @caught.is_zero() { none } else { all }
   }
 
+  // Division rounds down, so this first counts the whole half units in the rate. Their number is
+  // odd just when the rate is half a unit or more past a whole one, and adding 1 before halving
+  // then rounds it up.
   division = try @caught.mul(Nat.from_u64(u64(2 * all))).div_rem(@total())
   halves = division.quotient.to_u64() else panic("no more mistakes are caught than are made")
   nearest = Int((halves + 1) / 2)
@@ -61,9 +64,8 @@ fn Tally.rounded(self, all: Int) -> Int? {
 }
 
 fn Tally.percentage(self, places: Places) -> Text {
-  claim if @missed.value() > 0 { not result.starts_with("100") }
-  claim if @missed.value() > 0 and places <= 2 { not result.contains("100") }
   claim @is_written_as(result, places)
+  claim if @missed.value() > 0 { shows_under_100(result, places) }
 
   per_percent = Int(10).pow(places)
   units = @rounded(all: 100 * per_percent) else return "n/a"
@@ -92,7 +94,7 @@ pub spec fn Figure.made(self) -> Int { @caught() + @missed() }
 pub Figure is Shown {
   fn text(self) -> Text {
     claim if self is :estimate(_) { result.starts_with("est. ") }
-    claim if @missed() > 0 { not result.contains("100") }
+    claim if @missed() > 0 { shows_under_100(result, 2) }
     claim @is_written_as(result, 2)
 
     @printed(usual_places)
@@ -109,7 +111,7 @@ pub fn Figure.to_text(self, places: Int) -> Text fails BadPlaces {
 
 internal fn Figure.printed(self, places: Places) -> Text {
   claim result.starts_with("est. ") == (self is :estimate(_))
-  claim if @missed() > 0 { not shows_100(result, places) }
+  claim if @missed() > 0 { shows_under_100(result, places) }
   claim @is_written_as(result, places)
 
   match self {
@@ -163,7 +165,10 @@ spec fn units_in(text: [u8], places: Int) -> Int? {
   whole * Int(10).power(places) + fraction
 }
 
-// With three places or more, a "100" further on may be just some of them, as in "12.100%".
-pub spec fn shows_100(text: Str, places: Int) -> Bool {
-  text.starts_with("100") or text.starts_with("est. 100") or (places <= 2 and text.contains("100"))
+// Whether a printed figure, after any label, reads as less than 100%. Each claim that a miss is
+// never shown as 100% says it this way. Searching the text for "100" wouldn't do, since "12.100%"
+// is fine.
+pub spec fn shows_under_100(text: [u8], places: Int) -> Bool {
+  label = if text.starts_with("est. ") { "est. " } else { "" }
+  units_in(text[label.size..], places) is some(units) and units < 100 * Int(10).power(places)
 }

@@ -1,6 +1,6 @@
 // Rules that span several calls, and the closures that the generic functions are proved with.
 import ./checkdigit { Format, Machine, Miss, Mistake, Mix, Report, Sampling, StateLimit }
-import ./figures { shows_100 }
+import ./figures { shows_under_100 }
 import ./format { each_code_is_listed_once }
 import ./machine { valid_code_fits }
 import ./scoring { miss_lowers_score }
@@ -35,46 +35,33 @@ pub proof fn no_miss_is_overlooked(
 }
 
 // The harm to rule out: a score hides a miss of a kind that has a weight, or passes a sample off as
-// a count. This doesn't rely on the definition of the mean.
-pub proof fn no_score_flatters(report: Report, mix: Mix, miss: Miss, weight: Int) {
+// a count, with any number of places. This doesn't rely on the definition of the mean.
+pub proof fn no_score_flatters(report: Report, mix: Mix, miss: Miss, weight: Int, places: Int) {
+  spec covers_miss = report.misses.has(miss) and mix.weights.has((miss.mistake.kind, weight))
+  spec is_sampled = report.basis is :sample(_)
+
   claim if checkdigit.score(report, mix) returns score {
-    if report.misses.has(miss) and mix.weights.has((miss.mistake.kind, weight)) {
-      not score.text().contains("100")
-        and score.value() != :exact(1.0)
-        and score.value() != :estimate(1.0)
-        and score.weakest is not none
+    if covers_miss {
+      score.value() != :exact(1.0) and score.value() != :estimate(1.0) and score.weakest is not none
     }
   }
 
   claim if checkdigit.score(report, mix) returns score and score.text() returns text {
-    if report.basis is :sample(_) {
+    if is_sampled {
       text.starts_with("est. ") and score.value() is not some(:exact(_))
     }
   }
 
-  if checkdigit.score(report, mix) returns score {
-    if report.misses.has(miss) and mix.weights.has((miss.mistake.kind, weight)) {
-      miss_lowers_score(score, report, mix, miss, weight)
-    }
-  }
-}
-
-// Nor does it with any other number of places.
-pub proof fn no_places_flatter(report: Report, mix: Mix, miss: Miss, weight: Int, places: Int) {
-  claim if checkdigit.score(report, mix) returns score and score.to_text(places) returns text {
-    text.starts_with("est. ") == (report.basis is :sample(_))
+  claim if checkdigit.score(report, mix) returns score and score.text() returns text {
+    if covers_miss { shows_under_100(text, 2) }
   }
 
   claim if checkdigit.score(report, mix) returns score and score.to_text(places) returns text {
-    if report.misses.has(miss) and mix.weights.has((miss.mistake.kind, weight)) {
-      not shows_100(text, places)
-    }
+    text.starts_with("est. ") == is_sampled and (not covers_miss or shows_under_100(text, places))
   }
 
   if checkdigit.score(report, mix) returns score {
-    if report.misses.has(miss) and mix.weights.has((miss.mistake.kind, weight)) {
-      miss_lowers_score(score, report, mix, miss, weight)
-    }
+    if covers_miss { miss_lowers_score(score, report, mix, miss, weight) }
   }
 }
 

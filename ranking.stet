@@ -1,6 +1,6 @@
 // Puts schemes in order of their scores.
 import unicode
-import ./figures { BadPlaces, Places, checked_places, shows_100, usual_places }
+import ./figures { BadPlaces, Places, checked_places, shows_under_100, usual_places }
 import ./mistakes { Kind }
 import ./mix { Mix }
 import ./report { Report }
@@ -86,10 +86,10 @@ fn Standing.cells(self, places: Places) -> List<Text> {
   claim result.size == @score.terms.size + 4
   claim if @rank is :estimate(_) { result[0].starts_with("est. ") }
   claim if @score.is_estimate() { result[2].starts_with("est. ") }
-  claim if @score.is_under_100() { not shows_100(result[2], places) }
+  claim if @score.is_under_100() { shows_under_100(result[2], places) }
   claim every at, term in @score.terms {
     (term.rate is :exact(_) or result[at + 3].starts_with("est. "))
-      and (term.rate.missed() == 0 or not shows_100(result[at + 3], places))
+      and (term.rate.missed() == 0 or shows_under_100(result[at + 3], places))
   }
 
   // The places reach every percentage, and no other cell.

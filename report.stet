@@ -1,7 +1,7 @@
 // What an examination found: detection rates by position, and an example of each missed mistake.
 import big { Nat }
 import unicode
-import ./figures { BadPlaces, Figure, Places, Tally, checked_places, shows_100, usual_places }
+import ./figures { BadPlaces, Figure, Places, Tally, checked_places, shows_under_100, usual_places }
 import ./format { Format }
 import ./mistakes { Group, Kind, Mistake }
 

@@ -37,8 +37,8 @@ fn Report.rows(self, places: Places) -> List<List<Text>> {
   claim every miss in @misses {
     every column, kind in @tallies.keys() {
       if kind == miss.mistake.kind {
-        not shows_100(result[miss.mistake.position + 1][column + 1], places)
-          and not shows_100(result[@length + 1][column + 1], places)
+        shows_under_100(result[miss.mistake.position + 1][column + 1], places)
+          and shows_under_100(result[@length + 1][column + 1], places)
       }
     }
   }
@@ -93,7 +93,7 @@ spec fn shows(row: [Text], figures: [Figure?], places: Places) -> Bool {
     if figure is some(rate) {
       cell == rate.printed(places)
         and (rate is :exact(_) or cell.starts_with("est. "))
-        and (rate.missed() == 0 or not shows_100(cell, places))
+        and (rate.missed() == 0 or shows_under_100(cell, places))
     } else {
       cell == ""
     }

@@ -1,6 +1,6 @@
 // One figure for a whole report: the mean of its kinds' rates, weighted by a mix.
 import big { Nat }
-import ./figures { BadPlaces, Figure, Places, Tally, checked_places, shows_100 }
+import ./figures { BadPlaces, Figure, Places, Tally, checked_places, shows_under_100 }
 import ./mistakes { Kind }
 import ./mix { Mix }
 import ./report { Miss, Report, miss_is_in_overall }
@@ -41,7 +41,7 @@ pub type Score {
 pub Score is Shown {
   fn text(self) -> Text {
     claim if @is_estimate() { result.starts_with("est. ") }
-    claim if @is_under_100() { not result.contains("100") }
+    claim if @is_under_100() { shows_under_100(result, 2) }
     claim @mean.is_written_as(result, 2)
 
     @mean.text()
@@ -59,7 +59,7 @@ pub fn Score.to_text(self, places: Int) -> Text fails BadPlaces {
 internal fn Score.printed(self, places: Places) -> Text {
   claim @mean.is_written_as(result, places)
   claim result.starts_with("est. ") == @is_estimate()
-  claim if @is_under_100() { not shows_100(result, places) }
+  claim if @is_under_100() { shows_under_100(result, places) }
 
   @mean.printed(places)
 }
