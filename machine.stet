@@ -59,87 +59,122 @@ pub fn Machine.new<S: Key + Copy + Owned>(
     limit == max_states and is_first_over(limit, position, format, start, step)
   }
 
-  var states: List<S> = [start], moves = List<Moves>()
-  spec var layers: List<List<S>> = [states]  // The states that were found at each position.
+  var draft = Draft.new(start)
   for position in 0..format.length() {
-    invariant moves.size == position and layers.size == position + 1
-    invariant layers[0] == [old start] and layers[position] == states
-    invariant every at, moves_there in moves {
-      (every symbol: Char { moves_there.has(symbol) == format.allows_at(at, symbol) })
-        and are_in_range(moves_there, layers[at].size, layers[at + 1].size)
-    }
+    invariant draft.moves.size == position and draft.start == old start and draft.fits(format)
 
-    // A line that names `step` says nothing if that has effects, so the ranges are stated apart.
-    invariant every at, moves_there in moves {
-      follow_step(moves_there, format, at, layers[at], layers[at + 1], step)
-    }
+    // A line that names `step` says nothing if that has effects, so these are stated apart.
+    invariant draft.follows(format, step)
+    invariant draft.is_within(max_states, format, step)
 
-    invariant every layer in layers { layer.size <= Size.max_items() }
-    invariant every at in 0..position {
-      layers[at + 1].size <= max_states
-        and are_next_states(layers[at + 1], layers[at], format, at, step)
-        and has_next_states(layers[at + 1], layers[at], format, at, step)
-    }
-
-    // If this position is refused, these show that it's the first one over the limit.
-    prove are_reached_within(layers[1..], max_states, format, old start, step)
-    prove states_before(position, layers[1..], old start) == states
-    prove layers[1..].size == position
-      and every layer in layers[1..] { layer.size <= Size.max_items() }
-
-    (moves_here, next_states) = read_position(format, position, states, max_states, step)
-    prove are_next_states(next_states, states, format, position, step)
-    prove has_next_states(next_states, states, format, position, step)
-    moves.push(moves_here)
-    states = next_states
-    spec layers = layers + [states]
+    draft.add_position(format, max_states, step)
   }
 
-  prove is_never_over(max_states, format, old start, step) by {
-    prove any reached: List<List<S>> { reached == layers[1..] }
-    prove every reached: List<List<S>> {
-      if reached == layers[1..] {
-        are_reached_within(reached, max_states, format, old start, step)
+  draft.finish(format, accepts)
+}
+
+// The first few positions of a machine that's being built.
+type Draft<S: Key + Copy + Owned> {
+  start: S,
+  moves: List<Moves>,
+  // The states that the next position is read in.
+  states: List<S>,
+  history: ProofOnly<History<S>>,
+}
+
+fn Draft.new(take start: S) -> Draft<S> {
+  Draft { start, moves: [], states: [start], history: proof_only(History { reached: [] }) }
+}
+
+// Adds the next position, unless it has too many states.
+fn Draft.add_position(edit self, format: Format, max_states: StateLimit, step: fn(S, Int, Int) -> S)
+    fails TooManyStates {
+  proved require @moves.size < format.length() and @fits(format)
+  claim if succeeds {
+    @moves.size == old @moves.size + 1 and @start == old @start and @fits(format)
+  }
+
+  claim if succeeds and (old self).follows(format, step) { @follows(format, step) }
+  claim if succeeds and (old self).is_within(max_states, format, step) {
+    @is_within(max_states, format, step)
+  }
+
+  claim if fails TooManyStates { max_states: limit, position }
+      and (old self).is_within(max_states, format, step) {
+    limit == max_states and is_first_over(limit, position, format, old @start, step)
+  }
+
+  position = @moves.size
+  spec earlier = @history.reached
+
+  // If this position is refused, it's the first one over the limit. Without these steps, the prover
+  // has to search for the list that `is_first_over` asks for.
+  prove if @is_within(max_states, format, step)
+      and is_over(max_states, @states, format, position, step) {
+    is_first_over(max_states, position, format, @start, step)
+  } by {
+    prove are_reached_within(earlier, max_states, format, @start, step)
+    prove is_over(max_states, states_before(position, earlier, @start), format, position, step)
+    unfold is_first_over(max_states, position, format, @start, step)
+  }
+
+  (moves, states) = read_position(format, position, @states, max_states, step)
+  spec reached = earlier + [states]
+
+  // Otherwise the history stays within the limit: its earlier positions are as they were.
+  prove if @is_within(max_states, format, step) {
+    are_reached_within(reached, max_states, format, @start, step)
+  } by {
+    unfold are_reached_within(earlier, max_states, format, @start, step)
+    prove every at in 0..=position {
+      states_before(at, reached, @start) == states_before(at, earlier, @start)
+    }
+
+    prove every at in 0..=position {
+      are_next_states(reached[at], states_before(at, reached, @start), format, at, step)
+        and has_next_states(reached[at], states_before(at, reached, @start), format, at, step)
+    } by {
+      cases at == position
+    }
+
+    unfold are_reached_within(reached, max_states, format, @start, step)
+  }
+
+  @moves.push(moves)
+  @states = states
+  @history = proof_only(History { reached })
+}
+
+// Turns a draft that has all its positions into a machine.
+fn Draft.finish(take self, take format: Format, accepts: fn(S) -> Bool) -> Machine {
+  proved require @moves.size == format.length() and @fits(format)
+  claim identical(result.format, format)
+  claim every code: List<Char> {
+    every trace: List<S> {
+      if format.allows(code) and @keeps_up_with(code, trace) {
+        result.passes(code) == accepts(trace[code.size])
       }
     }
   }
 
   var accepting = Set<State>()
-  for number, state in states {
+  for number, state in @states {
     invariant every each: Int {
-      accepting.has(each) == (0 <= each < number and accepts(states[each]))
+      accepting.has(each) == (0 <= each < number and accepts(@states[each]))
     }
 
     if accepts(state) { accepting.add(number) }
   }
 
+  spec draft = self
   machine = Machine {
     format,
-    moves,
+    moves: take @moves,
     accepting,
-    state_counts: proof_only(layers.map(layer => layer.size)),
+    state_counts: proof_only(draft.layers().map(layer => layer.size)),
   }
 
-  prove every code: List<Char> {
-    every trace: List<S> {
-      if machine.format.allows(code) and is_trace(trace, machine.format, old start, step, code) {
-        machine.passes(code) == accepts(trace[code.size])
-      }
-    }
-  } by {
-    prove every at, symbol in code {
-      machine.moves[at].has(symbol)
-        and leads(
-          machine.moves[at][symbol],
-          layers[at],
-          layers[at + 1],
-          state => step(state, at, machine.format.value_of(symbol)),
-        )
-    }
-
-    follows_trace(machine, layers, code, trace, 0, start_state)
-  }
-
+  proof ends_as_traced(machine, draft)
   machine
 }
 

@@ -30,6 +30,82 @@ spec fn follow_step<S: Key>(
   }
 }
 
+// The states that were found after each of a draft's positions. A bare list in a ProofOnly has no
+// limit on its size, so it couldn't be the list that `is_first_over` asks for. One in a record can.
+data History<S: Key + Copy + Owned> { reached: List<List<S>> }
+
+// The states at each position so far, beginning with the start.
+spec fn Draft.layers(self) -> [List<S>] {
+  claim result.size == @history.reached.size + 1
+  claim every at, layer in result { layer == states_before(at, @history.reached, @start) }
+
+  [[@start]] + @history.reached
+}
+
+// Whether each position has moves for just its allowed symbols, to states that are there.
+spec fn Draft.fits(self, format: Format) -> Bool {
+  @history.reached.size == @moves.size
+    and @states == states_before(@moves.size, @history.reached, @start)
+    and every at, moves in @moves {
+      (every symbol: Char { moves.has(symbol) == format.allows_at(at, symbol) })
+        and are_in_range(
+          moves,
+          states_before(at, @history.reached, @start).size,
+          @history.reached[at].size,
+        )
+    }
+}
+
+// Whether each move so far leads where `step` does.
+spec fn Draft.follows(self, format: Format, step: fn(S, Int, Int) -> S) -> Bool {
+  @history.reached.size == @moves.size and every at, moves in @moves {
+    follow_step(
+      moves,
+      format,
+      at,
+      states_before(at, @history.reached, @start),
+      @history.reached[at],
+      step,
+    )
+  }
+}
+
+// Whether the history has just the states that `step` reaches, and no position is over the limit.
+spec fn Draft.is_within(self, limit: Int, format: Format, step: fn(S, Int, Int) -> S) -> Bool {
+  are_reached_within(@history.reached, limit, format, @start, step)
+}
+
+// Whether each move on a code's symbols leads from one state of a trace to the next.
+spec fn Draft.keeps_up_with(self, code: [Char], trace: [S]) -> Bool {
+  code.size == @moves.size
+    and @history.reached.size == code.size
+    and trace.size == code.size + 1
+    and trace[0] == @start
+    and every at, symbol in code {
+      every number, state in states_before(at, @history.reached, @start) {
+        if state == trace[at] {
+          @moves[at].get(symbol) is some(targets)
+            and number < targets.size
+            and stands_for(targets[number], @history.reached[at], trace[at + 1])
+        }
+      }
+    }
+}
+
+// A finished machine ends in the last state of each trace that its draft keeps up with.
+proof fn ends_as_traced<S: Key + Copy + Owned>(machine: Machine, draft: Draft<S>) {
+  require identical(machine.moves, draft.moves)
+  claim every code: List<Char> {
+    every trace: List<S> {
+      if draft.keeps_up_with(code, trace) {
+        stands_for(machine.run(0, start_state, code), draft.layers()[code.size], trace[code.size])
+      }
+    }
+  } by {
+    follows_trace(machine, draft.layers(), code, trace, 0, start_state)
+  }
+}
+
 spec fn stands_for<S: Key>(number: Int, layer: [S], state: S) -> Bool {
   0 <= number < layer.size and layer[number] == state
 }
