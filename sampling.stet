@@ -137,14 +137,14 @@ fn try_in_each<E>(
   var caught: u64 = 0, missed: u64 = 0, example: List<Char>? = none
   for done, code in codes {
     invariant caught + missed == mistake.times_made(codes[..done])
+    invariant missed == times_accepted(mistake, codes[..done], format, is_valid)
+
+    // There's an example just when there's a miss, which is what `Report.record` needs.
     invariant if example is some(found) {
       missed > 0 and codes.has(found) and mistake.can_be_made_in(found)
     } else {
       missed == 0
     }
-
-    invariant missed == times_accepted(mistake, codes[..done], format, is_valid)
-    invariant if example is some(found) { is_accepted(format, is_valid, mistake.applied_to(found)) }
 
     typed = mistake.made_in(code) else continue
     if format.fits(typed) and is_valid(Text.from_chars(typed)) {
