@@ -158,6 +158,9 @@ internal fn Report.record(edit self, mistake: Mistake, take tally: Tally, exampl
       intended: Text.from_chars(code),
       typed: Text.from_chars(typed),
     })
+
+    // Without this, the proof takes a search that's too long for a program that adds the package.
+    proof miss_is_added(old @misses, old @outcomes, @misses[@misses.size - 1])
   }
 }
 

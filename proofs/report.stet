@@ -38,6 +38,19 @@ internal spec fn Report.adds_groups_to(
   }
 }
 
+// The misses still match the missed outcomes once another is added to both.
+proof fn miss_is_added(misses: [Miss], outcomes: [Outcome], added: Miss) {
+  require is_permutation(
+    misses.map(miss => miss.outcome()),
+    outcomes.filter(outcome => outcome.missed > 0),
+  )
+  require added.figure.missed() > 0
+  claim is_permutation(
+    (misses + [added]).map(miss => miss.outcome()),
+    (outcomes + [added.outcome()]).filter(outcome => outcome.missed > 0),
+  )
+}
+
 proof fn miss_is_admitted(report: Report, rates: Rates, miss: Miss) {
   require report.gives(rates), report.misses.has(miss), miss.mistake.kind == rates.kind
   claim rates.admits(miss)
